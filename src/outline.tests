@@ -1,0 +1,48 @@
+fn paths_in(text: Str) -> List<Text> { parse(text).map(keyword => words.path_text(keyword.path)) }
+
+test "indentation gives each keyword its path" {
+  step = each("\t", "  ", "    ")
+  text = "Props\n{step}Wraps\n{step}{step}Knit\n{step}Bowls\nPoses\n{step}Wraps"
+  expect paths_in(text)
+    == ["Props", "Props|Wraps", "Props|Wraps|Knit", "Props|Bowls", "Poses", "Poses|Wraps"]
+  expect parse(text).map(keyword => keyword.parent) == [none, 0, 1, 0, none, 4]
+}
+
+test "comments, blank lines, CR LF and a byte-order mark are passed over" {
+  expect paths_in("\u{feff}# Mine\r\nProps \r\n\r\n   #\r\n\t#handmade\r\n")
+    == ["Props", "Props|#handmade"]
+}
+
+test "synonyms and former names belong to the keyword that they're indented below" {
+  text = "Props\n\tWraps\n\t\t\{ cloth }\n\t\tWas: Studio | Cloths\n\twas:Stuff"
+  [props, wraps] = parse(text) else panic("there are two keywords")
+  expect props.synonyms.is_empty() and props.former_paths.map(words.path_text) == ["Stuff"]
+  expect wraps.synonyms == [Word("cloth")]
+  expect wraps.former_paths.map(words.path_text) == ["Studio|Cloths"]
+}
+
+test "a mistake is reported with its line" {
+  expect parse("\tA") fails Mistake { line_number: 1, problem: :bad_indent }
+  expect parse("A\n    B\n  C") fails Mistake { line_number: 3, problem: :bad_indent }
+  expect parse("A\n\tB\n    C") fails Mistake { line_number: 3, problem: :bad_indent }
+  expect parse("A\n\u{a0}B") fails Mistake { line_number: 2, problem: :odd_space }
+  expect parse("A\n\twas: B||C") fails Mistake { line_number: 2, problem: :empty_name }
+  expect parse("A\rB") fails Mistake { line_number: 1, problem: :bad_character }
+  expect parse("A|B") fails Mistake { line_number: 1, problem: :bar_in_name }
+  expect parse("A\n\t\{b") fails Mistake { line_number: 2, problem: :unclosed_synonym }
+  expect parse("A\nwas: B") fails Mistake { line_number: 2, problem: :no_keyword_above }
+  expect parse("A\n\{b}") fails Mistake { line_number: 2, problem: :no_keyword_above }
+  expect parse("A\n\t\{b}\n\t\tC") fails Mistake { line_number: 3, problem: :below_a_note }
+  expect parse("A\n\tB\n\n\tb") fails Mistake { line_number: 4, problem: :duplicate }
+}
+
+test "a former name can't be a path that's still in use" {
+  former = each("Approved", "print|approved")
+  expect parse("Print\n\tPortfolio only\n\t\twas: {former}\n\tApproved") fails Mistake {
+    line_number: 3,
+    problem: :still_in_use,
+  }
+
+  // Another branch may use the name, and a keyword may change just its capitals.
+  expect paths_in("Poses\n\tSwaddled\n\t\twas: Wrap\nProps\n\tWrap\n\t\twas: wrap").size == 4
+}

@@ -1,0 +1,18 @@
+// Keyword names, and paths of them such as "Props|Baskets|Wicker".
+import unicode
+
+// A name as somebody spelled it. Two words mean the same if they have the same key, which ignores
+// case, the spaces at either end and how an accent was typed.
+pub data Word { text: Text, key: Text }
+
+pub fn Word.new(text: Str) -> Word { Word { text, key: unicode.name_key(text) } }
+
+pub fn split_path(text: Str) -> List<Word> { text.split('|').map(name => Word(name)) }
+
+pub fn path_text(path: [Word]) -> Text { path.map(word => word.text).join("|") }
+
+pub fn keys(path: [Word]) -> List<Text> { path.map(word => word.key) }
+
+expect Word(" Cafe\u{301} ").key == Word("CAFÉ").key
+expect path_text(split_path("Props | Wraps||")) == "Props | Wraps||"
+expect keys(split_path("Props | Wraps")) == ["props", "wraps"]
