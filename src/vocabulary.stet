@@ -1,0 +1,95 @@
+// Finds what a photo's words and paths mean in the new keyword tree.
+import ./outline { Keyword }
+import ./words { Word }
+
+// A keyword's position in the vocabulary.
+pub type Id = Size
+
+pub type Vocabulary {
+  pub readonly keywords: List<Keyword> = [],
+  // For each word's key, the keywords that go by it.
+  by_word: Map<Text, List<Id>> = Map(),
+}
+
+pub fn parse(text: Str) -> Vocabulary {
+  var vocabulary = Vocabulary {}
+  for keyword in outline.parse(text) { vocabulary.add(keyword) }
+  vocabulary
+}
+
+fn Vocabulary.add(edit self, take keyword: Keyword) {
+  for key in keys_of(keyword) { @by_word.get_or_insert(key, []).push_unique(@keywords.size) }
+  @keywords.push(keyword)
+}
+
+// A keyword goes by its name, its synonyms and the last word of each former path.
+fn keys_of(keyword: Keyword) -> List<Text> {
+  former_names = keyword.former_paths.map(path => path[path.size - 1])
+  words.keys([keyword.name()] + keyword.synonyms + former_names)
+}
+
+// Returns every keyword that a word could mean when nothing says which branch it's on.
+pub fn Vocabulary.fits(self, word: Word) -> List<Id> { @by_word.get(word.key) else [] }
+
+// Returns the keyword's parents from the top down, and then the keyword.
+pub fn Vocabulary.lineage(self, id: Id) -> List<Id> {
+  var ids: List<Id> = [id], at = id
+  while @keywords[at].parent is some(parent) {
+    ids.push(parent)
+    at = parent
+  }
+
+  ids.reversed()
+}
+
+pub type Placement =
+  // The path is this keyword, followed by words that the vocabulary doesn't have, if any.
+  | found(Id, List<Word>)
+  // It could be any of these keywords.
+  | ambiguous(List<Id>)
+  // One of its words belongs to these keywords, but nothing says that the path moved there.
+  | stray(List<Id>)
+  | unknown
+
+pub fn Vocabulary.place(self, path: [Word]) -> Placement {
+  // Follow the path as far as the vocabulary knows it. A former path can pick up the trail again
+  // after words that are gone.
+  var reached = List<Id>(), meanings = List<Id>(), known = 0
+  for size in 1..=path.size {
+    reached = @meanings(path[..size], reached, is_bare: path.size == 1)
+    if not reached.is_empty() { (meanings, known) = (reached, size) }
+  }
+
+  rest = path[known..]
+  if rest.last_where(word => not @fits(word).is_empty()) is some(word) {
+    return :stray(@fits(word))
+  }
+
+  match meanings {
+    [] => :unknown
+    [id] => :found(id, rest)
+    else => :ambiguous(meanings)
+  }
+}
+
+// Returns the keywords that a path can mean, given what it means without its last word.
+// Lightroom writes a keyword with no parent as a path of one word, which is as bare as a flat one.
+fn Vocabulary.meanings(self, path: [Word], parents: [Id], is_bare: Bool) -> List<Id> {
+  keys = words.keys(path)
+  candidates = @fits(path[path.size - 1])
+  current = candidates.filter(id => is_path(@keywords[id].path, keys))
+  if not current.is_empty() { return current }
+  if is_bare { return candidates }
+
+  moved = candidates.filter(id => @keywords[id].former_paths.any(former => is_path(former, keys)))
+  if not moved.is_empty() { return moved }
+
+  candidates.filter(id => match @keywords[id].parent {
+    some(parent) => parents.has(parent)
+    none => path.size == 1
+  })
+}
+
+fn is_path(path: [Word], keys: [Text]) -> Bool {
+  path.size == keys.size and every at in 0..keys.size { path[at].key == keys[at] }
+}

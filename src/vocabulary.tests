@@ -1,0 +1,74 @@
+import ./samples { studio }
+
+fn Vocabulary.listed(self, ids: [Id]) -> Text {
+  ids.map(id => words.path_text(@keywords[id].path)).join(", ")
+}
+
+fn placed(path: Str, text: Str = studio) -> Text {
+  vocabulary = parse(text)
+  match vocabulary.place(words.split_path(path)) {
+    :found(id, rest) => words.path_text(vocabulary.keywords[id].path + rest)
+    :ambiguous(ids) => "ambiguous: {vocabulary.listed(ids)}"
+    :stray(ids) => "stray: {vocabulary.listed(ids)}"
+    :unknown => "unknown"
+  }
+}
+
+test "a word fits by a name, a synonym or a former name" {
+  vocabulary = parse(studio)
+  expect vocabulary.listed(vocabulary.fits(Word("FROGGY"))) == "Poses|Froggy"
+  expect vocabulary.listed(vocabulary.fits(Word("bundled"))) == "Poses|Swaddled"
+  expect vocabulary.listed(vocabulary.fits(Word("Yes"))) == "Permissions|Print allowed"
+  expect vocabulary.listed(vocabulary.fits(Word("Wrap"))) == "Poses|Swaddled, Props|Wrap"
+  expect vocabulary.fits(Word("Newborn")).is_empty()
+}
+
+test "a keyword that goes by one word twice fits it once" {
+  expect parse("Wrap\n  \{wrap}\n  was: Old|Wrap").fits(Word("wrap")) == [0]
+}
+
+test "a current path means itself, in the vocabulary's spelling" {
+  expect placed("props | WRAP") == "Props|Wrap"
+  expect placed("Wrap", "Wrap\nProps\n  Wrap") == "Wrap"
+  expect placed("Props|Blanket", "Props\n  Wrap\n    \{blanket}\n  Blanket") == "Props|Blanket"
+}
+
+test "a renamed or moved parent takes its children along" {
+  expect placed("Stuff|Wrap|Knit") == "Props|Wrap|Knit"
+  expect placed("Newborn|Posing|Wrap") == "Poses|Swaddled"
+  expect placed("Containers|Basket|Wicker") == "Props|Baskets|Wicker"
+  expect placed("Clients|Okafor|2026") == "People|Families|Okafor|2026"
+}
+
+test "a path of one word is a bare keyword" {
+  expect placed("Wicker") == "Props|Baskets|Wicker"
+  expect placed("Wrap") == "ambiguous: Poses|Swaddled, Props|Wrap"
+  expect placed("Wrap", "Cloth\n  \{wrap}\nProps\n  Wrap") == "ambiguous: Cloth, Props|Wrap"
+}
+
+test "a longer path moves only where the vocabulary says that it went" {
+  expect placed("Release|Print|Yes") == "Permissions|Print allowed"
+  expect placed("Release|Print|No") == "stray: Permissions|No sharing"
+  expect placed("Stuff|Wicker") == "stray: Props|Baskets|Wicker"
+  expect placed("Wicker|Brown") == "stray: Props|Baskets|Wicker"
+  expect placed("Places|Studio") == "unknown"
+  expect placed("") == "unknown"
+}
+
+test "a path that was split in two is ambiguous, until a child tells the two apart" {
+  text = "Hats\n  was: Old|Knits\n  Bonnet\nWraps\n  was: Old|Knits"
+  expect placed("Old|Knits", text) == "ambiguous: Hats, Wraps"
+  expect placed("Old|Knits|Blue", text) == "ambiguous: Hats, Wraps"
+  expect placed("Old|Knits|Bonnet", text) == "Hats|Bonnet"
+}
+
+test "a whole former path settles what a renamed parent leaves open" {
+  text = "Props\n  was: Stuff\n  Basket\n    \{bowl}\n  Bowl\n"
+  expect placed("Stuff|Bowl", text) == "ambiguous: Props|Basket, Props|Bowl"
+  expect placed("Stuff|Bowl", text + "    was: Stuff|Bowl") == "Props|Bowl"
+}
+
+test "a lineage runs from the top down" {
+  vocabulary = parse("A\n  B\n  C\n    D")
+  expect vocabulary.lineage(3) == [0, 2, 3]
+}
