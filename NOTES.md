@@ -12,7 +12,18 @@
 1. My editing settings, and everything else outside the keyword lists, stay byte for byte the same.
 2. A bare keyword that fits two branches is never assigned by guesswork. I'm asked instead.
 3. An old parent keyword is removed only when no remaining path needs it.
-4. Flat and nested keywords end up in step: a keyword on a photo's path is in its flat list too.
-5. I never lose a keyword that the vocabulary doesn't know.
+4. Flat and nested keywords end up in step: each of the vocabulary's keywords on a photo's paths is
+   in its flat list too.
+5. No path is lost, and a word that the vocabulary doesn't know goes only if it was on a path that
+   moved.
 6. Running it a second time changes nothing.
 7. A preview writes nothing, and a crash never leaves half a sidecar.
+
+## Other rules
+- A path that's in the vocabulary means itself. Failing that, a `was:` line that has the whole path
+  wins over a renamed parent or a synonym.
+- A flat word isn't bare if it's on one of the photo's paths, before or after the update, or is a
+  synonym of a keyword on one. So `Wrap` isn't asked about once `Knit` has brought `Props|Wrap|Knit`.
+- A bare keyword gets no path of its own if another of the photo's paths runs through it.
+- Paths keep their order. New paths and new flat words go at the end, and exact repeats are dropped.
+- Words on a path that the vocabulary doesn't have aren't added to the flat list.

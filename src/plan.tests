@@ -1,0 +1,119 @@
+import ./samples { studio }
+
+// Both lists are written with commas between their items.
+type Photo { paths: Text = "", flat: Text = "" }
+
+fn items(list: Str) -> List<Str> {
+  if list.is_empty() { [] } else { list.split_text(", ").list() }
+}
+
+fn Photo.words(self) -> List<Word> { items(@flat).map(word => Word(word)) }
+
+fn Photo.plan(self, text: Str = studio) -> Plan {
+  Plan(vocabulary.parse(text), items(@paths).map(words.split_path), @words())
+}
+
+fn Photo.updated(self, text: Str = studio) -> Photo {
+  plan = @plan(text)
+  Photo {
+    paths: plan.paths.map(words.path_text).join(", "),
+    flat: plan.flat_list(@words()).map(word => word.text).join(", "),
+  }
+}
+
+fn Photo.asked(self) -> List<(Doubt, Text)> {
+  @plan().questions.map(question => (question.doubt, question.text))
+}
+
+test "a moved path takes its flat words along" {
+  expect Photo { paths: "Newborn|Posing|Wrap", flat: "Newborn, Posing, Wrap, sepia" }.updated()
+    == Photo { paths: "Poses|Swaddled", flat: "sepia, Poses, Swaddled" }
+}
+
+test "an old parent stays while another path needs it" {
+  photo = Photo { paths: "Newborn|Posing|Froggy, Newborn|Age", flat: "Newborn, Posing, Froggy" }
+  expect photo.updated()
+    == Photo { paths: "Poses|Froggy, Newborn|Age", flat: "Newborn, Froggy, Poses" }
+}
+
+test "an old name stays while another branch uses it" {
+  expect Photo { paths: "Poses|Wrap, Props|Wrap", flat: "Poses, Props, Wrap" }.updated()
+    == Photo { paths: "Poses|Swaddled, Props|Wrap", flat: "Poses, Props, Wrap, Swaddled" }
+}
+
+test "paths that merge are listed once, in the vocabulary's spelling" {
+  expect Photo { paths: "Stuff|Wrap, props|wrap", flat: "wrap, WRAP" }.updated()
+    == Photo { paths: "Props|Wrap", flat: "Wrap, Props" }
+}
+
+test "a bare word that fits one keyword gets its path" {
+  expect Photo { flat: "Props, wicker, Basket" }.updated()
+    == Photo { paths: "Props|Baskets|Wicker", flat: "Props, Wicker, Baskets" }
+}
+
+test "a synonym finds its keyword, and stays" {
+  expect Photo { flat: "bundled" }.updated()
+    == Photo { paths: "Poses|Swaddled", flat: "bundled, Poses, Swaddled" }
+}
+
+test "a bare word that fits two branches is left and asked about, whatever else the photo has" {
+  photo = each(
+    Photo { flat: "Wrap" },
+    Photo { paths: "Props", flat: "Props, Wrap" },
+    Photo { paths: "Poses|Swaddled", flat: "Poses, Swaddled, Wrap" },
+  )
+
+  expect photo.updated() == photo
+  expect photo.asked() == [(Doubt.ambiguous_word, "Wrap")]
+}
+
+test "a word that a path accounts for isn't bare" {
+  photo = each(Photo { paths: "Props|Wrap", flat: "Wrap" }, Photo { flat: "Wrap, Knit" })
+  expect photo.asked().is_empty()
+}
+
+test "a doubtful path is left with its flat words" {
+  photo = Photo { paths: "Release|Print|No, Wrap", flat: "Release, Print, No, Wrap" }
+  expect photo.updated() == photo
+  expect photo.asked() == [(Doubt.stray_path, "Release|Print|No"), (Doubt.ambiguous_path, "Wrap")]
+}
+
+test "what the vocabulary doesn't have is kept and listed" {
+  photo = Photo { paths: "Places|Home, Clients|Okafor", flat: "Home, Clients, Okafor, sepia" }
+  expect photo.updated() == Photo {
+    paths: "Places|Home, People|Families|Okafor",
+    flat: "Home, Okafor, sepia, People, Families",
+  }
+
+  expect photo.plan().unknown == ["Places|Home", "People|Families|Okafor", "sepia"]
+}
+
+// With so few names, generated trees and photos are full of clashes.
+type Name = a | b | c | d | e
+type Names = List<Name> where 1 <= it.size <= 3
+type Line { depth: u8, name: Name, synonym: Name?, former: Names? }
+
+fn joined(names: [Name], separator: Str) -> Text { names.map(name => name.name).join(separator) }
+
+// Leaves out each line that the vocabulary would be refused for.
+fn tree_text(lines: [Line]) -> Text {
+  var text = ""
+  for line in lines {
+    indent = " ".repeat(Int(line.depth) % 3)
+    var longer = "{text}{indent}{line.name.name}\n"
+    if line.synonym is some(word) { longer.add("{indent} \{{word.name}}\n") }
+    if line.former is some(path) { longer.add("{indent} was: {joined(path, "|")}\n") }
+    _ = vocabulary.parse(longer) catch _ { continue }
+    text = longer
+  }
+
+  text
+}
+
+test "a second update changes nothing" (lines: List<Line>, paths: List<Names>, flat: List<Name>) {
+  text = tree_text(lines)
+  photo = Photo { paths: paths.map(path => joined(path, "|")).join(", "), flat: joined(flat, ", ") }
+  once = photo.updated(text)
+  expect once.updated(text) == once
+  expect Set.of(once.plan(text).questions) == Set.of(photo.plan(text).questions)
+}
