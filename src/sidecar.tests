@@ -1,0 +1,49 @@
+import ./samples { bag, photo, xmp }
+
+fn keywords(paths: [Text], flat: [Text]) -> Keywords {
+  Map.of_pairs([(Property.paths, copy paths), (Property.flat, copy flat)])
+}
+
+fn problem(text: Str) -> Text {
+  _ = parse(text) catch e { return e.message }
+  "none"
+}
+
+test "both lists are read, and one inside another property isn't" {
+  expect parse(photo(["A|B &amp; C"], ["A", "B &amp; C"])).keywords()
+    == keywords(["A|B & C"], ["A", "B & C"])
+  expect parse(xmp("")).keywords().is_empty()
+}
+
+const unusual = """
+  <r:RDF xmlns:r="http://www.w3.org/1999/02/22-rdf-syntax-ns#" xmlns:lr="other">
+  <r:Description><lr:hierarchicalSubject>not this</lr:hierarchicalSubject></r:Description>
+  <r:Description><subject xmlns="http://purl.org/dc/elements/1.1/"
+  ><r:Seq><r:li xml:lang="en">A</r:li></r:Seq></subject></r:Description>
+  </r:RDF>
+  """
+
+test "a list is found by its namespace, in any description" {
+  expect parse(unusual).keywords().get(:flat) == ["A"]
+}
+
+test "keywords in a form that could be misread are refused" {
+  content = each(
+    "Wrap",
+    "<rdf:Alt><rdf:li>Wrap</rdf:li></rdf:Alt>",
+    "<rdf:Bag>Wrap</rdf:Bag>",
+    "<rdf:Bag/><rdf:Bag/>",
+    "<rdf:Bag><rdf:li rdf:value='Wrap'/></rdf:Bag>",
+    "<rdf:Bag><rdf:li><rdf:value>Wrap</rdf:value></rdf:li></rdf:Bag>",
+  )
+
+  expect problem(xmp("<dc:subject>{content}</dc:subject>"))
+    == "dc:subject isn't a plain list of keywords"
+}
+
+test "so are a list in an attribute, a second list and other XML" {
+  expect problem(xmp("").replace("rdf:about", "dc:subject"))
+    == "dc:subject isn't a plain list of keywords"
+  expect problem(xmp(bag("dc:subject", ["A"]).repeat(2))) == "there's a second dc:subject"
+  expect problem("<html/>") == "it isn't XMP"
+}
