@@ -27,3 +27,5 @@
 - A bare keyword gets no path of its own if another of the photo's paths runs through it.
 - Paths keep their order. New paths and new flat words go at the end, and exact repeats are dropped.
 - Words on a path that the vocabulary doesn't have aren't added to the flat list.
+- A list that a sidecar lacks goes after its last keyword list, and declares its own namespace.
+- An XML comment inside a keyword list belongs to the item after it, and is removed with that item.

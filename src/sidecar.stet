@@ -1,8 +1,8 @@
-// Finds the keyword lists in an XMP sidecar.
+// Finds the keyword lists in an XMP sidecar, and rewrites them in place.
 import scan
 import ./elements { Document, Id, Name }
-
-const rdf = "http://www.w3.org/1999/02/22-rdf-syntax-ns#"
+import ./layout { Layout, rdf }
+import ./splice { Edit }
 
 pub table Property | prefix: Str | local: Str            | namespace: Str {
   paths            | "lr"        | "hierarchicalSubject" | "http://ns.adobe.com/lightroom/1.0/"
@@ -16,13 +16,16 @@ fn Property.xml_name(self) -> Name { Name { namespace: @namespace, local: @local
 // The items of each list.
 pub type Keywords = Map<Property, List<Text>>
 
-type KeywordList { property: Property, items: List<Text> }
+// A list that the file lacks is empty, and its `start` and `end` are both where it would go.
+type KeywordList { property: Property, items: List<Text>, start: Size, end: Size, layout: Layout }
 
-pub type Sidecar { lists: List<KeywordList> }
+// The lists are in the file's order. A sidecar with no list at all has no keywords to update, so it
+// isn't given any.
+pub type Sidecar { text: Text, lists: List<KeywordList> }
 
 pub fn parse(text: Str) -> Sidecar {
   document = elements.parse(text)
-  var lists = List<KeywordList>()
+  var lists = List<KeywordList>(), last: Id? = none
 
   // Only a description's own properties count. A dc:subject that's any deeper, as in an edit
   // history, describes something else.
@@ -36,13 +39,30 @@ pub fn parse(text: Str) -> Sidecar {
       }
 
       lists.push(read_list(document, id, property))
+      last = id
     }
   }
 
-  Sidecar { lists }
+  if last is some(neighbor) {
+    missing = Property.all.filter(property => not lists.any(list => list.property == property))
+    for property in missing { lists.push(missing_list(document, neighbor, property)) }
+  }
+
+  Sidecar { text, lists }
 }
 
 pub fn Sidecar.keywords(self) -> Keywords { Map.of(@lists, list => (list.property, list.items)) }
+
+// Returns the file with new items in its lists. `wanted` has the same properties as `keywords()`.
+pub fn Sidecar.rewritten(self, wanted: Keywords) -> List<u8> {
+  splice.apply(@text.bytes, @lists.filter_map(list => list.change_to(wanted)))
+}
+
+fn KeywordList.change_to(self, wanted: Keywords) -> Edit? {
+  items = wanted.get(@property) else panic("every list is wanted")
+  if items == @items { return none }
+  Edit { start: @start, end: @end, replacement: @layout.write(items).into_bytes() }
+}
 
 fn is_rdf(document: Document, id: Id, local: Str) -> Bool {
   document.name(id) == Name { namespace: rdf, local }
@@ -90,7 +110,27 @@ fn read_list(document: Document, id: Id, property: Property) -> KeywordList {
     and containers.all(container => is_container(document, container))
     and items.all(item => is_item(document, item))
   if not is_plain { fail not_a_list(document, id, property) }
-  KeywordList { property, items: items.map(item => document.own_text(item)) }
+  KeywordList {
+    property,
+    items: items.map(item => document.own_text(item)),
+    start: document.elements[id].start,
+    end: document.elements[id].end,
+    layout: if items.is_empty() {
+      fresh_layout(document, id, property)
+    } else {
+      Layout.of_list(document, id, items)
+    },
+  }
+}
+
+fn missing_list(document: Document, neighbor: Id, property: Property) -> KeywordList {
+  at = document.elements[neighbor].end
+  new_layout = fresh_layout(document, neighbor, property).after(document, neighbor)
+  KeywordList { property, items: [], start: at, end: at, layout: new_layout }
+}
+
+fn fresh_layout(document: Document, neighbor: Id, property: Property) -> Layout {
+  Layout.fresh(document, neighbor, property.prefix, property.local, property.namespace)
 }
 
 // The standard asks for a Bag, but darktable has written a Seq.

@@ -47,3 +47,45 @@ test "so are a list in an attribute, a second list and other XML" {
   expect problem(xmp(bag("dc:subject", ["A"]).repeat(2))) == "there's a second dc:subject"
   expect problem("<html/>") == "it isn't XMP"
 }
+
+fn rewrite(text: Str, paths: [Text], flat: [Text]) -> Text {
+  parse(text).rewritten(keywords(paths, flat)).into_text() else panic("the result is UTF-8")
+}
+
+test "new items follow the file's indentation and line endings" {
+  ending = each("\n", "\r\n")
+  before = photo(["A|B"], ["A", "B"]).replace("\n", ending)
+  expect rewrite(before, ["C & <D>|B"], ["B", "C & <D>"])
+    == photo(["C &amp; &lt;D&gt;|B"], ["B", "C &amp; &lt;D&gt;"]).replace("\n", ending)
+}
+
+test "an item that stays is written as it was" {
+  expect rewrite(photo(["A"], ["Caf&#233;", "<![CDATA[&]]>"]), ["A"], ["&", "Café", "A"])
+    == photo(["A"], ["<![CDATA[&]]>", "Caf&#233;", "A"])
+}
+
+test "a missing or empty list is filled in" {
+  empty = each(
+    "",
+    "\n   <lr:hierarchicalSubject/>",
+    "\n   <lr:hierarchicalSubject><rdf:Bag/></lr:hierarchicalSubject>",
+  )
+
+  before = xmp(bag("dc:subject", ["B"]) + empty)
+  expect rewrite(before, ["A|B"], ["B"]) == photo(["A|B"], ["B"])
+  expect rewrite(before, [], ["B"]) == before
+}
+
+test "a new list declares the prefixes that the file lacks, or uses for something else" {
+  added = "<lr:hierarchicalSubject xmlns:lr=\"{Property.paths.namespace}\" xmlns:rdf=\"{rdf}\">"
+    + "<rdf:Bag><rdf:li>B|A</rdf:li></rdf:Bag></lr:hierarchicalSubject>"
+  expect rewrite(unusual, ["B|A"], ["A", "B"])
+    == unusual.replace("</r:Seq></subject>", "<r:li>B</r:li></r:Seq></subject>{added}")
+}
+
+test "whatever is written reads back the same" (paths: List<Text>, flat: List<Text>) {
+  if (paths + flat).all(item => item.chars.all(elements.can_hold)) {
+    before = each(photo(["A|B"], ["A"]), unusual)
+    expect parse(rewrite(before, paths, flat)).keywords() == keywords(paths, flat)
+  }
+}
