@@ -4,9 +4,9 @@ import ./elements { Document, Id, Name }
 import ./layout { Layout, rdf }
 import ./splice { Edit }
 
-pub table Property | prefix: Str | local: Str            | namespace: Str {
-  paths            | "lr"        | "hierarchicalSubject" | "http://ns.adobe.com/lightroom/1.0/"
-  flat             | "dc"        | "subject"             | "http://purl.org/dc/elements/1.1/"
+pub table Property | noun: Str | prefix: Str | local: Str            | namespace: Str {
+  paths            | "path"    | "lr"        | "hierarchicalSubject" | "http://ns.adobe.com/lightroom/1.0/"
+  flat             | "flat"    | "dc"        | "subject"             | "http://purl.org/dc/elements/1.1/"
 }
 
 pub fn Property.label(self) -> Text { "{@prefix}:{@local}" }

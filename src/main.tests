@@ -1,0 +1,89 @@
+// These tests run the real main on a simulated machine.
+import server/scenarios { CommandResult, read_file, run_command, write_file }
+import ./samples { photo, studio }
+
+fn old_photo() -> Text { photo(["Stuff|Wrap"], ["Stuff", "Wrap"]) }
+
+fn new_photo() -> Text { photo(["Props|Wrap"], ["Wrap", "Props"]) }
+
+fn with_tool(scene: fn()) {
+  scenarios.run(
+    main,
+    autostart: false,
+    files: [("tree.txt", studio), ("shoot/a.xmp", old_photo())],
+    scene,
+  )
+}
+
+const changes_to_a = """
+  shoot/a.xmp
+    - path Stuff|Wrap
+    + path Props|Wrap
+    - flat Stuff
+    + flat Props
+
+  """
+
+test "a preview shows the changes and saves none" with scenarios {
+  with_tool(() => {
+    summary = "1 sidecar: 1 would change, 0 failed.\nNothing was saved. To save, add --apply.\n"
+    expect run_command("tree.txt shoot") == CommandResult { stdout: changes_to_a + summary }
+    expect read_file("shoot/a.xmp") == old_photo()
+  })
+}
+
+test "--apply saves them, and a second run has nothing to do" with scenarios {
+  with_tool(() => {
+    paths = each("shoot", "shoot/", "shoot/a.xmp", "shoot shoot/a.xmp")
+    expect run_command("tree.txt {paths} --apply")
+      == CommandResult { stdout: changes_to_a + "1 sidecar: 1 changed, 0 failed.\n" }
+    expect read_file("shoot/a.xmp") == new_photo()
+    expect run_command("tree.txt {paths} --apply")
+      == CommandResult { stdout: "1 sidecar: 0 changed, 0 failed.\n" }
+  })
+}
+
+test "folders are searched for sidecars that aren't hidden" with scenarios {
+  with_tool(() => {
+    others = ["shoot/._a.xmp", "shoot/.trash/c.xmp", "shoot/a.cr3"]
+    for name in others[..] + ["shoot/day 2/b.CR3.XMP"] { write_file(name, old_photo()) }
+    expect run_command("tree.txt shoot --apply").stdout
+      .ends_with("2 sidecars: 2 changed, 0 failed.\n")
+    expect read_file("shoot/day 2/b.CR3.XMP") == new_photo()
+    for name in others { expect read_file(name) == old_photo() }
+  })
+}
+
+test "a damaged sidecar is reported and left, and the rest are done" with scenarios {
+  with_tool(() => {
+    damaged = old_photo().replace("</rdf:RDF>", "")
+    write_file("shoot/0.xmp", damaged)
+    write_file("shoot/1.xmp", [0xff, 0xfe])
+    expect run_command("tree.txt shoot --apply") == CommandResult {
+      exit_code: 3,
+      stdout: changes_to_a + "3 sidecars: 1 changed, 2 failed.\n",
+      stderr: "keyword-tree: shoot/0.xmp:25: expected </rdf:RDF>\n"
+        + "keyword-tree: shoot/1.xmp: it isn't UTF-8 text\n",
+    }
+
+    expect read_file("shoot/0.xmp") == damaged
+  })
+}
+
+test "a bad vocabulary or a missing path stops the run before it changes anything" with scenarios {
+  with_tool(() => {
+    write_file("bad.txt", "Props\n  was:")
+    write_file("empty.txt", "# Nothing yet")
+    (arguments, message) = each(
+      ("bad.txt shoot", "bad.txt:2: a name is empty"),
+      ("empty.txt shoot", "empty.txt: it has no keywords"),
+      ("none.txt shoot", "none.txt: no such file or folder"),
+      ("tree.txt shoot tree.txt", "tree.txt: it isn't a folder or an .xmp file"),
+      ("tree.txt shoot none", "none: no such file or folder"),
+    )
+
+    expect run_command("{arguments} --apply")
+      == CommandResult { exit_code: 2, stderr: "keyword-tree: {message}\n" }
+    expect read_file("shoot/a.xmp") == old_photo()
+  })
+}

@@ -1,0 +1,44 @@
+// Applies the vocabulary to the text of one sidecar.
+import ./plan { Plan }
+import ./sidecar { Keywords }
+import ./vocabulary { Vocabulary }
+import ./words { Word }
+
+pub data Update {
+  plan: Plan,
+  before: Keywords,
+  after: Keywords,
+  // The whole new file, or none if it doesn't change.
+  contents: List<u8>?,
+}
+
+pub fn Update.new(vocabulary: Vocabulary, text: Str) -> Update {
+  file = sidecar.parse(text)
+  before = file.keywords()
+  var paths = List<List<Word>>(), flat = List<Word>()
+  for property, items in before {
+    if property is :paths { paths = items.map(words.split_path) } else { flat += as_words(items) }
+  }
+
+  plan = Plan(vocabulary, paths, flat)
+  var after = Keywords()
+  for property, items in before {
+    after[property] = if property is :paths {
+      plan.paths.map(words.path_text)
+    } else {
+      plan.flat_list(as_words(items)).map(word => word.text)
+    }
+  }
+
+  if after == before { return Update { plan, before, after, contents: none } }
+  contents = file.rewritten(after)
+  if not reads_back(contents, after) { panic("a rewritten sidecar has the planned keywords") }
+  Update { plan, before, after, contents }
+}
+
+fn as_words(items: [Text]) -> List<Word> { items.map(item => Word(item)) }
+
+fn reads_back(contents: [u8], keywords: Keywords) -> Bool {
+  text = contents.utf8() else return false
+  (sidecar.parse(text).keywords() == keywords) catch _ { false }
+}
