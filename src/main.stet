@@ -52,11 +52,11 @@ fn run(options: Options) -> u8 {
       continue
     }
 
-    summary.add(update)
+    summary.add(name, update)
     if update.contents is not none { print_lines(report.changes(name, update)) }
   }
 
-  print_lines(summary.lines())
+  print_lines(summary.lines(tree))
   summary.exit_code()
 }
 

@@ -26,7 +26,7 @@ const changes_to_a = """
 
 test "a preview shows the changes and saves none" with scenarios {
   with_tool(() => {
-    summary = "1 sidecar: 1 would change, 0 failed.\nNothing was saved. To save, add --apply.\n"
+    summary = "1 sidecar: 1 would change, 0 to review, 0 failed.\nNothing was saved. To save, add --apply.\n"
     expect run_command("tree.txt shoot") == CommandResult { stdout: changes_to_a + summary }
     expect read_file("shoot/a.xmp") == old_photo()
   })
@@ -36,10 +36,10 @@ test "--apply saves them, and a second run has nothing to do" with scenarios {
   with_tool(() => {
     paths = each("shoot", "shoot/", "shoot/a.xmp", "shoot shoot/a.xmp")
     expect run_command("tree.txt {paths} --apply")
-      == CommandResult { stdout: changes_to_a + "1 sidecar: 1 changed, 0 failed.\n" }
+      == CommandResult { stdout: changes_to_a + "1 sidecar: 1 changed, 0 to review, 0 failed.\n" }
     expect read_file("shoot/a.xmp") == new_photo()
     expect run_command("tree.txt {paths} --apply")
-      == CommandResult { stdout: "1 sidecar: 0 changed, 0 failed.\n" }
+      == CommandResult { stdout: "1 sidecar: 0 changed, 0 to review, 0 failed.\n" }
   })
 }
 
@@ -48,7 +48,7 @@ test "folders are searched for sidecars that aren't hidden" with scenarios {
     others = ["shoot/._a.xmp", "shoot/.trash/c.xmp", "shoot/a.cr3"]
     for name in others[..] + ["shoot/day 2/b.CR3.XMP"] { write_file(name, old_photo()) }
     expect run_command("tree.txt shoot --apply").stdout
-      .ends_with("2 sidecars: 2 changed, 0 failed.\n")
+      .ends_with("2 sidecars: 2 changed, 0 to review, 0 failed.\n")
     expect read_file("shoot/day 2/b.CR3.XMP") == new_photo()
     for name in others { expect read_file(name) == old_photo() }
   })
@@ -61,7 +61,7 @@ test "a damaged sidecar is reported and left, and the rest are done" with scenar
     write_file("shoot/1.xmp", [0xff, 0xfe])
     expect run_command("tree.txt shoot --apply") == CommandResult {
       exit_code: 3,
-      stdout: changes_to_a + "3 sidecars: 1 changed, 2 failed.\n",
+      stdout: changes_to_a + "3 sidecars: 1 changed, 0 to review, 2 failed.\n",
       stderr: "keyword-tree: shoot/0.xmp:25: expected </rdf:RDF>\n"
         + "keyword-tree: shoot/1.xmp: it isn't UTF-8 text\n",
     }
@@ -85,5 +85,45 @@ test "a bad vocabulary or a missing path stops the run before it changes anythin
     expect run_command("{arguments} --apply")
       == CommandResult { exit_code: 2, stderr: "keyword-tree: {message}\n" }
     expect read_file("shoot/a.xmp") == old_photo()
+  })
+}
+
+test "doubts are grouped for review on every run, and the rest of a photo is updated"
+    with scenarios {
+  with_tool(() => {
+    write_file("more/b.xmp", photo(["Release|Print|No"], ["Wrap", "sepia"]))
+    write_file("more/c.xmp", photo(["Wrap", "Places|Home"], ["sepia"]))
+    write_file("more/d.xmp", photo([], ["Wrap", "Froggy"]))
+    review = """
+      Not in the vocabulary, and kept:
+        "Places|Home" in 1 sidecar
+        "sepia" in 2 sidecars
+      To review, and left as it is:
+        The path "Release|Print|No" resembles "Permissions|No sharing", but no `was:` line moves it.
+          more/b.xmp
+        The bare keyword "Wrap" could be "Poses|Swaddled" or "Props|Wrap".
+          more/b.xmp
+          more/d.xmp
+        The path "Wrap" could be "Poses|Swaddled" or "Props|Wrap".
+          more/c.xmp
+
+      """
+    changes = "more/d.xmp\n  + path Poses|Froggy\n  + flat Poses\n"
+    expect run_command("tree.txt more --apply") == CommandResult {
+      exit_code: 1,
+      stdout: "{changes}{review}3 sidecars: 1 changed, 3 to review, 0 failed.\n",
+    }
+
+    expect run_command("tree.txt more --apply") == CommandResult {
+      exit_code: 1,
+      stdout: "{review}3 sidecars: 0 changed, 3 to review, 0 failed.\n",
+    }
+  })
+}
+
+test "a keyword can't steer the terminal" with scenarios {
+  with_tool(() => {
+    write_file("b.xmp", photo([], ["\u{1b}[2J"]))
+    expect run_command("tree.txt b.xmp").stdout.contains("\"\u{fffd}[2J\" in 1 sidecar")
   })
 }

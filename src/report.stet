@@ -1,30 +1,72 @@
 // What a run tells the photographer.
 import printf
+import ./plan { Question }
 import ./sidecar
 import ./update { Update }
+import ./vocabulary { Vocabulary }
+import ./words
 
-pub type Report { is_preview: Bool, done: Int = 0, changed: Int = 0, failed: Int = 0 }
+pub type Report {
+  is_preview: Bool,
+  done: Int = 0,
+  changed: Int = 0,
+  to_review: Int = 0,
+  failed: Int = 0,
+  // The sidecars that raise each question. One decision usually settles them all.
+  questions: Map<Question, List<Text>> = Map(),
+  // How many sidecars have each keyword that the vocabulary doesn't.
+  unknown: Map<Text, Int> = Map(),
+}
 
 pub fn Report.new(is_preview: Bool) -> Report { Report { is_preview } }
 
-pub fn Report.add(edit self, update: Update) {
+pub fn Report.add(edit self, name: Str, update: Update) {
   @done += 1
   if update.contents is not none { @changed += 1 }
+  if not update.plan.questions.is_empty() { @to_review += 1 }
+  for question in update.plan.questions { @questions.get_or_insert(question, []).push(name) }
+  for text in Set.of(update.plan.unknown) { @unknown.increment(text) }
 }
 
 pub fn Report.add_failure(edit self) { @failed += 1 }
 
 pub fn Report.exit_code(self) -> u8 {
-  if @failed > 0 { 3 } else { 0 }
+  if @failed > 0 { return 3 }
+  if @to_review > 0 { 1 } else { 0 }
 }
 
 // Returns the lines that end a run.
-pub fn Report.lines(self) -> List<Text> {
-  total = (@done + @failed).with_noun("sidecar", "sidecars")
+pub fn Report.lines(self, vocabulary: Vocabulary) -> List<Text> {
+  var lines = List<Text>()
+  if not @unknown.is_empty() { lines.push("Not in the vocabulary, and kept:") }
+  for text in @unknown.keys().sorted() {
+    lines.push("  \"{shown(text)}\" in {sidecars(@unknown[text])}")
+  }
+
+  if not @questions.is_empty() { lines.push("To review, and left as it is:") }
+  for question, names in @questions {
+    lines.push("  {shown(wording(question, vocabulary))}")
+    for name in names { lines.push("    {shown(name)}") }
+  }
+
   verb = if @is_preview { "would change" } else { "changed" }
-  var lines: List<Text> = ["{total}: {@changed} {verb}, {@failed} failed."]
+  counts = "{@changed} {verb}, {@to_review} to review, {@failed} failed"
+  lines.push("{sidecars(@done + @failed)}: {counts}.")
   if @is_preview and @changed > 0 { lines.push("Nothing was saved. To save, add --apply.") }
   lines
+}
+
+fn sidecars(count: Int) -> Text { count.with_noun("sidecar", "sidecars") }
+
+fn wording(question: Question, vocabulary: Vocabulary) -> Text {
+  choices = question.candidates
+    .map(id => "\"{words.path_text(vocabulary.keywords[id].path)}\"")
+    .join(" or ")
+  match question.doubt {
+    :ambiguous_word => "The bare keyword \"{question.text}\" could be {choices}."
+    :ambiguous_path => "The path \"{question.text}\" could be {choices}."
+    :stray_path => "The path \"{question.text}\" resembles {choices}, but no `was:` line moves it."
+  }
 }
 
 // Returns the lines that say how one sidecar changes.
