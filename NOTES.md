@@ -13,7 +13,7 @@
 2. A bare keyword that fits two branches is never assigned by guesswork. I'm asked instead.
 3. An old parent keyword is removed only when no remaining path needs it.
 4. Flat and nested keywords end up in step: each of the vocabulary's keywords on a photo's paths is
-   in its flat list too.
+   in its flat list too, unless it's a [heading].
 5. No path is lost, and a word that the vocabulary doesn't know goes only if it was on a path that
    moved.
 6. Running it a second time changes nothing.

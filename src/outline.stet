@@ -13,6 +13,8 @@ pub data Keyword {
   path: List<Word>,
   // A position in the outline's list, where parents come before their children.
   parent: Size?,
+  // A heading is written in brackets. It's on paths, but isn't added to flat lists.
+  is_heading: Bool,
   synonyms: List<Word> = [],
   // A former name is a path of one word.
   former_paths: List<List<Word>> = [],
@@ -35,7 +37,7 @@ pub table Problem  | message: Str {
   still_in_use     | "this former name is still a keyword, so old photos would look like new ones"
 }
 
-type Entry = keyword(Word) | synonym(Word) | former(List<Word>)
+type Entry = keyword(Word) | heading(Word) | synonym(Word) | former(List<Word>)
 
 // A line that later ones may be indented below. `keyword` is none for a synonym or a `was:` line.
 type Level { indent: Text, keyword: Size? }
@@ -79,7 +81,8 @@ fn Outline.add_line(edit self, line: Str, line_number: Int) {
   parent = @climb_to(indent)
   var keyword: Size? = none
   match parse_entry(content) {
-    :keyword(name) => keyword = @add_keyword(parent, name)
+    :keyword(name) => keyword = @add_keyword(parent, name, is_heading: false)
+    :heading(name) => keyword = @add_keyword(parent, name, is_heading: true)
     :synonym(word) => @keywords[parent else fail Problem.no_keyword_above].synonyms.push(word)
     :former(path) => @add_former(parent else fail Problem.no_keyword_above, path, line_number)
   }
@@ -106,13 +109,13 @@ fn Outline.path_below(self, parent: Size?, name: Word) -> List<Word> {
   if parent is some(id) { @keywords[id].path + [name] } else { [name] }
 }
 
-fn Outline.add_keyword(edit self, parent: Size?, name: Word) -> Size {
+fn Outline.add_keyword(edit self, parent: Size?, name: Word, is_heading: Bool) -> Size {
   path = @path_below(parent, name)
   keys = words.keys(path)
   if @by_path.has(keys) { fail Problem.duplicate }
   id = @keywords.size
   @by_path[keys] = id
-  @keywords.push(Keyword { path, parent })
+  @keywords.push(Keyword { path, parent, is_heading })
   id
 }
 
@@ -129,6 +132,10 @@ fn parse_entry(content: Str) -> Entry {
 
   if content.strip_prefix("\{") is some(rest) {
     return :synonym(parse_name(rest.strip_suffix("}") else fail Problem.unclosed_synonym))
+  }
+
+  if content.strip_prefix("[") is some(rest) and rest.strip_suffix("]") is some(name) {
+    return :heading(parse_name(name))
   }
 
   :keyword(parse_name(content))

@@ -21,6 +21,12 @@ test "synonyms and former names belong to the keyword that they're indented belo
   expect wraps.former_paths.map(words.path_text) == ["Studio|Cloths"]
 }
 
+test "brackets around a whole name make it a heading" {
+  text = "[Props]\n\t[old] Crate"
+  expect paths_in(text) == ["Props", "Props|[old] Crate"]
+  expect parse(text).map(keyword => keyword.is_heading) == [true, false]
+}
+
 test "a mistake is reported with its line" {
   expect parse("\tA") fails Mistake { line_number: 1, problem: :bad_indent }
   expect parse("A\n    B\n  C") fails Mistake { line_number: 3, problem: :bad_indent }

@@ -14,7 +14,7 @@ pub type Plan {
   pub readonly unknown: List<Text>,
   // The keys of the words that leave the flat lists.
   obsolete: Set<Text>,
-  // The vocabulary's names on the paths, by key.
+  // The vocabulary's names on the paths, by key, apart from headings.
   names: Map<Text, Word>,
 }
 
@@ -33,7 +33,8 @@ pub fn Plan.new(vocabulary: Vocabulary, paths: [List<Word>], flat: [Word]) -> Pl
 
   needed = keys_explained_by(vocabulary, tags)
   replaced = flat.filter(word => old_keys.has(word.key) or only_fit(vocabulary, word) is not none)
-  names = keywords_on(vocabulary, tags).map(id => vocabulary.keywords[id].name())
+  listed = keywords_on(vocabulary, tags).filter(id => not vocabulary.keywords[id].is_heading)
+  names = listed.map(id => vocabulary.keywords[id].name())
   var plan = Plan {
     paths: Set.of(tags.map(tag => tag.path)).keys(),
     questions: [],

@@ -51,6 +51,14 @@ test "a bare word that fits one keyword gets its path" {
     == Photo { paths: "Props|Baskets|Wicker", flat: "Props, Wicker, Baskets" }
 }
 
+test "a heading is neither added to the flat list nor taken from it" {
+  text = "[Props]\n  was: Stuff\n  Wrap"
+  expect Photo { paths: "Stuff|Wrap", flat: "Stuff, Wrap" }.updated(text)
+    == Photo { paths: "Props|Wrap", flat: "Wrap" }
+  expect Photo { flat: "Props, Wrap" }.updated(text)
+    == Photo { paths: "Props|Wrap", flat: "Props, Wrap" }
+}
+
 test "a synonym finds its keyword, and stays" {
   expect Photo { flat: "bundled" }.updated()
     == Photo { paths: "Poses|Swaddled", flat: "bundled, Poses, Swaddled" }
@@ -91,7 +99,7 @@ test "what the vocabulary doesn't have is kept and listed" {
 // With so few names, generated trees and photos are full of clashes.
 type Name = a | b | c | d | e
 type Names = List<Name> where 1 <= it.size <= 3
-type Line { depth: u8, name: Name, synonym: Name?, former: Names? }
+type Line { depth: u8, name: Name, is_heading: Bool, synonym: Name?, former: Names? }
 
 fn joined(names: [Name], separator: Str) -> Text { names.map(name => name.name).join(separator) }
 
@@ -100,7 +108,8 @@ fn tree_text(lines: [Line]) -> Text {
   var text = ""
   for line in lines {
     indent = " ".repeat(Int(line.depth) % 3)
-    var longer = "{text}{indent}{line.name.name}\n"
+    name = if line.is_heading { "[{line.name.name}]" } else { line.name.name }
+    var longer = "{text}{indent}{name}\n"
     if line.synonym is some(word) { longer.add("{indent} \{{word.name}}\n") }
     if line.former is some(path) { longer.add("{indent} was: {joined(path, "|")}\n") }
     _ = vocabulary.parse(longer) catch _ { continue }
