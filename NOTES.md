@@ -4,7 +4,8 @@
 - The spec gives no syntax for the vocabulary. It's Lightroom's keyword list, which has synonyms but
   no former names, with `was:` lines added for those.
 - The spec doesn't say which XMP properties are the keyword lists. The paths are Lightroom's
-  `lr:hierarchicalSubject`, which Bridge, darktable and Capture One write too.
+  `lr:hierarchicalSubject`, which Bridge, darktable and Capture One write too. Other programs' own
+  copies, such as `digiKam:TagsList`, count as outside the lists, so they keep the old keywords.
 - The spec doesn't say whether a synonym on a photo gives way to the keyword's own name. It stays,
   since Lightroom puts synonyms in the flat list on purpose. A former name is replaced.
 

@@ -1,6 +1,6 @@
 // These tests run the real main on a simulated machine.
 import server/scenarios { CommandResult, read_file, run_command, write_file }
-import ./samples { photo, studio }
+import ./samples { bag, photo, studio, xmp }
 
 fn old_photo() -> Text { photo(["Stuff|Wrap"], ["Stuff", "Wrap"]) }
 
@@ -125,5 +125,32 @@ test "a keyword can't steer the terminal" with scenarios {
   with_tool(() => {
     write_file("b.xmp", photo([], ["\u{1b}[2J"]))
     expect run_command("tree.txt b.xmp").stdout.contains("\"\u{fffd}[2J\" in 1 sidecar")
+  })
+}
+
+test "Lightroom's second flat list is kept in step, and digiKam's list is pointed out"
+    with scenarios {
+  with_tool(() => {
+    tags = "<d:TagsList xmlns:d='http://www.digikam.org/ns/1.0/'/>"
+    write_file("b.xmp", xmp(tags + bag("lr:weightedFlatSubject", ["Basket"])))
+    expect run_command("tree.txt b.xmp --apply").stdout == """
+      b.xmp
+        + path Props|Baskets
+        + flat Props
+        + flat Baskets
+        - weighted Basket
+        + weighted Props
+        + weighted Baskets
+        ! d:TagsList isn't updated
+      1 sidecar: 1 changed, 0 to review, 0 failed.
+
+      """
+    lists = [
+      bag("lr:weightedFlatSubject", ["Props", "Baskets"]),
+      bag("lr:hierarchicalSubject", ["Props|Baskets"]),
+      bag("dc:subject", ["Props", "Baskets"]),
+    ]
+
+    expect read_file("b.xmp") == xmp(tags + lists.join(""))
   })
 }

@@ -81,6 +81,7 @@ pub fn changes(name: Str, update: Update) -> List<Text> {
     if was.size < before.size { lines.push("  - repeats in {property.label()}") }
   }
 
+  for list in update.foreign_lists { lines.push("  ! {shown(list)} isn't updated") }
   lines
 }
 

@@ -4,10 +4,19 @@ import ./elements { Document, Id, Name }
 import ./layout { Layout, rdf }
 import ./splice { Edit }
 
-pub table Property | noun: Str | prefix: Str | local: Str            | namespace: Str {
-  paths            | "path"    | "lr"        | "hierarchicalSubject" | "http://ns.adobe.com/lightroom/1.0/"
-  flat             | "flat"    | "dc"        | "subject"             | "http://purl.org/dc/elements/1.1/"
+const lightroom = "http://ns.adobe.com/lightroom/1.0/"
+const dublin_core = "http://purl.org/dc/elements/1.1/"
+
+// Newer versions of Lightroom keep a second flat list, which is never added to a file that lacks
+// it.
+pub table Property | noun: Str  | is_optional: Bool | prefix: Str | local: Str            | namespace: Str {
+  paths            | "path"     | false             | "lr"        | "hierarchicalSubject" | lightroom
+  flat             | "flat"     | false             | "dc"        | "subject"             | dublin_core
+  weighted         | "weighted" | true              | "lr"        | "weightedFlatSubject" | lightroom
 }
+
+// Where digiKam, Windows and Media Pro keep their own copies of the paths.
+const foreign_locals: List<Text> = ["TagsList", "LastKeywordXMP", "CatalogSets"]
 
 pub fn Property.label(self) -> Text { "{@prefix}:{@local}" }
 
@@ -21,11 +30,11 @@ type KeywordList { property: Property, items: List<Text>, start: Size, end: Size
 
 // The lists are in the file's order. A sidecar with no list at all has no keywords to update, so it
 // isn't given any.
-pub type Sidecar { text: Text, lists: List<KeywordList> }
+pub type Sidecar { text: Text, lists: List<KeywordList>, pub readonly foreign_lists: List<Text> }
 
 pub fn parse(text: Str) -> Sidecar {
   document = elements.parse(text)
-  var lists = List<KeywordList>(), last: Id? = none
+  var lists = List<KeywordList>(), foreign_lists = List<Text>(), last: Id? = none
 
   // Only a description's own properties count. A dc:subject that's any deeper, as in an edit
   // history, describes something else.
@@ -33,6 +42,7 @@ pub fn parse(text: Str) -> Sidecar {
     refuse_lists_in_attributes(document, description)
     for id in document.elements[description].children {
       name = document.name(id)
+      if foreign_locals.has(name.local) { foreign_lists.push(document.elements[id].name) }
       property = Property.all.first_where(known => known.xml_name() == name) else continue
       if lists.any(list => list.property == property) {
         fail document.error(id, "there's a second {property.label()}")
@@ -44,11 +54,13 @@ pub fn parse(text: Str) -> Sidecar {
   }
 
   if last is some(neighbor) {
-    missing = Property.all.filter(property => not lists.any(list => list.property == property))
-    for property in missing { lists.push(missing_list(document, neighbor, property)) }
+    for property in Property.all {
+      if property.is_optional or lists.any(list => list.property == property) { continue }
+      lists.push(missing_list(document, neighbor, property))
+    }
   }
 
-  Sidecar { text, lists }
+  Sidecar { text, lists, foreign_lists }
 }
 
 pub fn Sidecar.keywords(self) -> Keywords { Map.of(@lists, list => (list.property, list.items)) }

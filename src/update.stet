@@ -8,6 +8,8 @@ pub data Update {
   plan: Plan,
   before: Keywords,
   after: Keywords,
+  // Other programs' keyword lists in the file, which aren't updated.
+  foreign_lists: List<Text>,
   // The whole new file, or none if it doesn't change.
   contents: List<u8>?,
 }
@@ -30,10 +32,12 @@ pub fn Update.new(vocabulary: Vocabulary, text: Str) -> Update {
     }
   }
 
-  if after == before { return Update { plan, before, after, contents: none } }
-  contents = file.rewritten(after)
-  if not reads_back(contents, after) { panic("a rewritten sidecar has the planned keywords") }
-  Update { plan, before, after, contents }
+  contents = if after == before { none } else { file.rewritten(after) }
+  if contents is some(bytes) and not reads_back(bytes, after) {
+    panic("a rewritten sidecar has the planned keywords")
+  }
+
+  Update { plan, before, after, foreign_lists: file.foreign_lists, contents }
 }
 
 fn as_words(items: [Text]) -> List<Word> { items.map(item => Word(item)) }
