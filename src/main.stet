@@ -118,7 +118,15 @@ fn update_file(tree: Vocabulary, path: Path, should_save: Bool) -> Update {
   bytes = seen.bytes else fail io.error(path, :missing)
   update = Update(tree, bytes.utf8() else fail io.error(path, :not_utf8))
 
-  // If a photo editor has saved the sidecar since it was read, this fails and keeps that edit.
-  if should_save and update.contents is some(contents) { seen.replace_if_unchanged(path, contents) }
+  if not should_save { return update }
+
+  if update.contents is some(contents) {
+    // If a photo editor has saved the sidecar since it was read, this fails and keeps that edit.
+    seen.replace_if_unchanged(path, contents)
+  } else {
+    // An interrupted run may have replaced the file without making that durable.
+    io.sync_parent(path)
+  }
+
   update
 }

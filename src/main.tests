@@ -1,4 +1,5 @@
 // These tests run the real main on a simulated machine.
+import sim
 import server/scenarios { CommandResult, read_file, run_command, write_file }
 import ./samples { bag, photo, studio, xmp }
 
@@ -153,4 +154,42 @@ test "Lightroom's second flat list is kept in step, and digiKam's list is pointe
 
     expect read_file("b.xmp") == xmp(tags + lists.join(""))
   })
+}
+
+test "whatever fails, a sidecar is the old one or the new one" with scenarios {
+  with_tool(() => scenarios.check_all_or_nothing("tree.txt shoot --apply"))
+}
+
+test "two runs at once act as if one ran after the other" with scenarios {
+  with_tool(() => {
+    second = each("tree.txt shoot --apply", "tree.txt shoot")
+    scenarios.check_concurrent("tree.txt shoot --apply", second, busy: ["has changed"])
+  })
+}
+
+test "settings that a photo editor saves during a run are kept" with scenarios {
+  var lost = List<Int>(), pauses = 0
+  for operation in 1..=60 {
+    with_tool(() => {
+      edited = old_photo().replace("+0.35", "+1.50")
+      (_, paused) = sim.pause_at_file_operation(
+        operation,
+        1m,
+        () => run_command("tree.txt shoot --apply"),
+        _ => write_file("shoot/a.xmp", edited),
+      )
+
+      if paused is not none {
+        pauses += 1
+        now = read_file("shoot/a.xmp")
+        if now != edited and now != new_photo().replace("+0.35", "+1.50") { lost.push(operation) }
+      }
+    })
+  }
+
+  expect pauses < 60  // So no operation was left out.
+
+  // A save syncs the new file, looks at the old one again, and renames five operations later. An
+  // edit is missed only in that gap, which takes microseconds.
+  expect lost.size == 5 and lost[4] == lost[0] + 4
 }
