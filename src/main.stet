@@ -102,7 +102,10 @@ fn add_sidecars(edit found: Map<Text, Path>, path: Path, on_failure: fn(io.Error
   }
 
   for entry in io.walk(path, below => not is_hidden(below), (_, error) => on_failure(error)) {
-    if entry.stat.kind is not :folder and is_xmp(entry.name) and not is_hidden(entry.name) {
+    if entry.stat.kind is :folder or not is_xmp(entry.name) or is_hidden(entry.name) { continue }
+    if entry.stat.kind is :link {
+      on_failure(io.error(entry.path, :link))
+    } else {
       found[entry.path.display()] = entry.path
     }
   }

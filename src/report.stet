@@ -50,8 +50,10 @@ pub fn Report.lines(self, vocabulary: Vocabulary) -> List<Text> {
   }
 
   verb = if @is_preview { "would change" } else { "changed" }
-  counts = "{@changed} {verb}, {@to_review} to review, {@failed} failed"
-  lines.push("{sidecars(@done + @failed)}: {counts}.")
+  counts = [(@changed, verb), (@to_review, "to review"), (@failed, "failed")].map(
+    ((count, label)) => "{count.with_commas()} {label}"
+  )
+  lines.push("{sidecars(@done + @failed)}: {counts.join(", ")}.")
   if @is_preview and @changed > 0 { lines.push("Nothing was saved. To save, add --apply.") }
   lines
 }

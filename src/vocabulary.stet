@@ -54,9 +54,10 @@ pub type Placement =
 pub fn Vocabulary.place(self, path: [Word]) -> Placement {
   // Follow the path as far as the vocabulary knows it. A former path can pick up the trail again
   // after words that are gone.
+  keys = words.keys(path)
   var reached = List<Id>(), meanings = List<Id>(), known = 0
   for size in 1..=path.size {
-    reached = @meanings(path[..size], reached, is_bare: path.size == 1)
+    reached = @meanings(keys[..size], reached, is_bare: path.size == 1)
     if not reached.is_empty() { (meanings, known) = (reached, size) }
   }
 
@@ -74,9 +75,8 @@ pub fn Vocabulary.place(self, path: [Word]) -> Placement {
 
 // Returns the keywords that a path can mean, given what it means without its last word.
 // Lightroom writes a keyword with no parent as a path of one word, which is as bare as a flat one.
-fn Vocabulary.meanings(self, path: [Word], parents: [Id], is_bare: Bool) -> List<Id> {
-  keys = words.keys(path)
-  candidates = @fits(path[path.size - 1])
+fn Vocabulary.meanings(self, keys: [Text], parents: [Id], is_bare: Bool) -> List<Id> {
+  candidates = @by_word.get(keys[keys.size - 1]) else return []
   current = candidates.filter(id => is_path(@keywords[id].path, keys))
   if not current.is_empty() { return current }
   if is_bare { return candidates }
@@ -86,7 +86,7 @@ fn Vocabulary.meanings(self, path: [Word], parents: [Id], is_bare: Bool) -> List
 
   candidates.filter(id => match @keywords[id].parent {
     some(parent) => parents.has(parent)
-    none => path.size == 1
+    none => keys.size == 1
   })
 }
 

@@ -1,0 +1,63 @@
+#!/bin/sh
+# Runs the built program, $PROGRAM, on what a simulated disk can't show.
+set -eu
+
+printf 'Props\n\twas: Stuff\n\tWrap\n' > tree.txt
+
+# Prints a sidecar with CR LF line endings, whose one path is $1|Wrap.
+sidecar() {
+  printf '%s\r\n' \
+    '<rdf:RDF xmlns:rdf="http://www.w3.org/1999/02/22-rdf-syntax-ns#">' \
+    '<rdf:Description xmlns:dc="http://purl.org/dc/elements/1.1/" note="Stuff &#233;"' \
+    '  xmlns:lr="http://ns.adobe.com/lightroom/1.0/">' \
+    "<dc:subject><rdf:Bag><rdf:li>Wrap</rdf:li><rdf:li>$1</rdf:li></rdf:Bag></dc:subject>" \
+    "<lr:hierarchicalSubject><rdf:Bag><rdf:li>$1|Wrap</rdf:li></rdf:Bag></lr:hierarchicalSubject>" \
+    '</rdf:Description></rdf:RDF>'
+}
+
+# Runs the program with --apply on $1, and checks its exit code and its last line.
+apply() {
+  code=0
+  "$PROGRAM" tree.txt "$1" --apply > out 2> err || code=$?
+  [ "$code $(tail -n 1 out)" = "$2 $3" ] || { echo "$1: exit code $code"; tail out err; exit 1; }
+}
+
+sidecar Stuff > old
+sidecar Props > new
+
+# A saved file keeps its permissions, one that's up to date isn't touched, and nothing is left over.
+mkdir shoot
+cp old shoot/a.xmp
+cp new shoot/b.xmp
+chmod 640 shoot/a.xmp
+touch -t 202001010000 shoot/b.xmp
+apply shoot 0 '2 sidecars: 1 changed, 0 to review, 0 failed.'
+cmp new shoot/a.xmp
+ls -l shoot/a.xmp | grep -q '^-rw-r-----'
+[ shoot/b.xmp -ot old ]
+[ "$(ls -A shoot | tr '\n' ' ')" = 'a.xmp b.xmp ' ]
+
+# One sidecar can be named by itself.
+cp old single.xmp
+apply single.xmp 0 '1 sidecar: 1 changed, 0 to review, 0 failed.'
+cmp new single.xmp
+apply single.xmp 0 '1 sidecar: 0 changed, 0 to review, 0 failed.'
+
+# A link doesn't lead the run out of its folder, and a pipe doesn't hang it.
+mkdir odd
+cp old outside.xmp
+ln -s ../outside.xmp odd/link.xmp
+mkfifo odd/pipe.xmp
+apply odd 3 '2 sidecars: 0 changed, 0 to review, 2 failed.'
+cmp old outside.xmp
+
+# Thousands of photos, and a vocabulary of thousands of keywords.
+seq 5000 | sed 's/^/Client /' >> tree.txt
+text=$(cat old)
+for session in $(seq 30); do
+  mkdir -p "library/$session"
+  for photo in $(seq 100); do printf '%s\n' "$text" > "library/$session/$photo.xmp"; done
+done
+apply library 0 '3,000 sidecars: 3,000 changed, 0 to review, 0 failed.'
+cmp new library/30/100.xmp
+apply library 0 '3,000 sidecars: 0 changed, 0 to review, 0 failed.'
