@@ -23,6 +23,20 @@ Options is cli.Cli { vocabulary as "VOCABULARY", paths as "PATH" }
 // Why the run couldn't start.
 type Refusal { message: Text }
 
+// A sidecar is only ever replaced by the update of what it still holds.
+claim before file_changes.Snapshot.replace_if_unchanged(seen, _, contents) {
+  last Update.new(_, text) returned update
+    and seen.bytes == text.bytes
+    and update.contents == contents
+}
+
+claim never uses files except [
+  files.read,
+  file_changes.snapshot,
+  file_changes.Snapshot.replace_if_unchanged,
+  io.sync_parent,
+]
+
 fn main() -> u8 {
   options = cli.read<Options>("keyword-tree") catch e { return cli.report(e) }
   run(options) catch refusal {
@@ -34,6 +48,9 @@ fn main() -> u8 {
 fn complain(message: Str) { Log.line("keyword-tree: {system.unquoted_line(message)}") }
 
 fn run(options: Options) -> u8 {
+  // A preview writes nothing.
+  claim if not options.apply { file_changes.Snapshot.replace_if_unchanged never called }
+
   tree = read_vocabulary(options.vocabulary.path())
   var summary = Report(is_preview: not options.apply)
   sidecars = find_sidecars(options.paths, error => {

@@ -30,9 +30,28 @@ type KeywordList { property: Property, items: List<Text>, start: Size, end: Size
 
 // The lists are in the file's order. A sidecar with no list at all has no keywords to update, so it
 // isn't given any.
-pub type Sidecar { text: Text, lists: List<KeywordList>, pub readonly foreign_lists: List<Text> }
+pub type Sidecar {
+  pub readonly text: Text,
+  lists: List<KeywordList>,
+  pub readonly foreign_lists: List<Text>,
+}
+
+// The output differs from this file only in the places of its keyword lists.
+pub spec fn Sidecar.is_kept_in(self, output: [u8]) -> Bool {
+  any edits: List<Edit> {
+    @are_in_lists(edits) and splice.keeps_the_rest(@text.bytes, edits, output)
+  }
+}
+
+spec fn Sidecar.are_in_lists(self, edits: [Edit]) -> Bool {
+  every change in edits {
+    any list in @lists { change.start == list.start and change.end == list.end }
+  }
+}
 
 pub fn parse(text: Str) -> Sidecar {
+  claim if succeeds { result.text == text }
+
   document = elements.parse(text)
   var lists = List<KeywordList>(), foreign_lists = List<Text>(), last: Id? = none
 
@@ -67,10 +86,16 @@ pub fn Sidecar.keywords(self) -> Keywords { Map.of(@lists, list => (list.propert
 
 // Returns the file with new items in its lists. `wanted` has the same properties as `keywords()`.
 pub fn Sidecar.rewritten(self, wanted: Keywords) -> List<u8> {
-  splice.apply(@text.bytes, @lists.filter_map(list => list.change_to(wanted)))
+  claim @is_kept_in(result)
+
+  edits = @lists.filter_map(list => list.change_to(wanted))
+  prove @are_in_lists(edits)
+  splice.apply(@text.bytes, edits)
 }
 
 fn KeywordList.change_to(self, wanted: Keywords) -> Edit? {
+  claim if result is some(change) { change.start == @start and change.end == @end }
+
   items = wanted.get(@property) else panic("every list is wanted")
   if items == @items { return none }
   Edit { start: @start, end: @end, replacement: @layout.write(items).into_bytes() }

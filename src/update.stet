@@ -15,6 +15,9 @@ pub data Update {
 }
 
 pub fn Update.new(vocabulary: Vocabulary, text: Str) -> Update {
+  // Everything outside the keyword lists stays byte for byte the same.
+  claim if succeeds and result.contents is some(bytes) { sidecar.parse(text).is_kept_in(bytes) }
+
   file = sidecar.parse(text)
   before = file.keywords()
   var paths = List<List<Word>>(), flat = List<Word>()
