@@ -17,12 +17,38 @@ pub type Plan {
   // The vocabulary's names on the paths, by key, apart from headings.
   names: Map<Text, Word>,
 }
+  claim every key in @obsolete { not is_on(@paths, key) }
+  claim every key, name in @names { name.key == key }
+
+spec fn is_on(paths: [List<Word>], key: Str) -> Bool { paths.any(path => has_key(path, key)) }
+
+spec fn has_key(list: [Word], key: Str) -> Bool { list.any(word => word.key == key) }
+
+// One of the flat words can mean nothing but the keyword that has this path.
+spec fn is_certain(vocabulary: Vocabulary, flat: [Word], path: [Word]) -> Bool {
+  any id, keyword in vocabulary.keywords {
+    keyword.path == path and flat.any(word => vocabulary.is_only_meaning(word, id))
+  }
+}
 
 // A path that the photo will have, and the last keyword on it that's in the vocabulary.
 type Tag { path: List<Word>, keyword: Id? }
 
 // `flat` is the words of all the photo's flat lists.
 pub fn Plan.new(vocabulary: Vocabulary, paths: [List<Word>], flat: [Word]) -> Plan {
+  // No path is lost, and a bare keyword is never assigned by guesswork.
+  claim every path in paths { result.paths.has(move_path(vocabulary, path).path) }
+  claim every path in result.paths {
+    paths.any(was => move_path(vocabulary, was).path == path) or is_certain(vocabulary, flat, path)
+  }
+
+  // A flat word that's on none of the old paths goes only if it has exactly one meaning.
+  claim every word in flat {
+    if result.obsolete.has(word.key) and not is_on(paths, word.key) {
+      any id in 0..vocabulary.keywords.size { vocabulary.is_only_meaning(word, id) }
+    }
+  }
+
   moved = paths.map(path => move_path(vocabulary, path))
   old_keys = keys_on(paths)
 
@@ -53,10 +79,27 @@ pub fn Plan.new(vocabulary: Vocabulary, paths: [List<Word>], flat: [Word]) -> Pl
 
 // Returns what one of the photo's flat lists becomes. New words go at the end.
 pub fn Plan.flat_list(self, list: [Word]) -> List<Word> {
-  kept = list.filter(word => not @obsolete.has(word.key))
-  var result = Set.of(kept.map(word => @names.get(word.key) else word))
-  for _, name in @names { result.add(name) }
-  result.keys()
+  // A word that a remaining path needs is never removed, and nor is any other that isn't obsolete.
+  claim every word in list {
+    if is_on(@paths, word.key) { has_key(result, word.key) }
+  }
+
+  claim every word in list {
+    if not @obsolete.has(word.key) { has_key(result, word.key) }
+  }
+
+  kept = list.filter(word => not @obsolete.has(word.key)).map(word => @respelled(word))
+  prove every word in list {
+    if not @obsolete.has(word.key) { kept.has(@respelled(word)) }
+  }
+
+  Set.of(kept + @names.values()).keys()
+}
+
+fn Plan.respelled(self, word: Word) -> Word {
+  claim result.key == word.key
+
+  @names.get(word.key) else word
 }
 
 fn move_path(vocabulary: Vocabulary, path: [Word]) -> Tag {
@@ -65,11 +108,15 @@ fn move_path(vocabulary: Vocabulary, path: [Word]) -> Tag {
 }
 
 fn only_fit(vocabulary: Vocabulary, word: Word) -> Id? {
+  claim if result is some(id) { vocabulary.is_only_meaning(word, id) }
+
   if vocabulary.fits(word) is [id] { id } else { none }
 }
 
 // A keyword that another path already runs through doesn't get a path of its own.
 fn tags_for_bare(vocabulary: Vocabulary, bare: [Word], moved: [Tag]) -> List<Tag> {
+  claim every tag in result { is_certain(vocabulary, bare, tag.path) }
+
   assigned = bare.filter_map(word => only_fit(vocabulary, word))
   var implied = keywords_on(vocabulary, moved)
   for id in assigned {
@@ -85,10 +132,18 @@ fn keywords_on(vocabulary: Vocabulary, tags: [Tag]) -> Set<Id> {
   Set.of(tags.filter_map(tag => tag.keyword).flat_map(id => vocabulary.lineage(id)))
 }
 
-fn keys_on(paths: [List<Word>]) -> Set<Text> { Set.of(paths.flat_map(path => words.keys(path))) }
+fn keys_on(paths: [List<Word>]) -> Set<Text> {
+  claim every key: Text { result.has(key) == is_on(paths, key) }
+
+  Set.of(paths.flat_map(path => words.keys(path)))
+}
 
 // A path accounts for each of its words in a flat list, and for their synonyms.
 fn keys_explained_by(vocabulary: Vocabulary, tags: [Tag]) -> Set<Text> {
+  claim every tag in tags {
+    every word in tag.path { result.has(word.key) }
+  }
+
   var keys = keys_on(tags.map(tag => tag.path))
   for id in keywords_on(vocabulary, tags) {
     keys.extend(words.keys(vocabulary.keywords[id].synonyms))

@@ -10,6 +10,24 @@ pub type Vocabulary {
   // For each word's key, the keywords that go by it.
   by_word: Map<Text, List<Id>> = Map(),
 }
+  claim every key: Text, id: Id {
+    lists(@by_word, key, id) == (id < @keywords.size and goes_by(@keywords[id], key))
+  }
+
+// A keyword goes by its name, its synonyms and the last word of each former path.
+pub spec fn goes_by(keyword: Keyword, key: Str) -> Bool {
+  ends_in(keyword.path, key)
+    or keyword.synonyms.any(word => word.key == key)
+    or keyword.former_paths.any(path => ends_in(path, key))
+}
+
+spec fn ends_in(path: [Word], key: Str) -> Bool { path.last() is some(word) and word.key == key }
+
+// The word means this keyword, and there's no other that it could mean.
+pub spec fn Vocabulary.is_only_meaning(self, word: Word, id: Int) -> Bool {
+  0 <= id < @keywords.size
+    and every other, keyword in @keywords { goes_by(keyword, word.key) == (other == id) }
+}
 
 pub fn parse(text: Str) -> Vocabulary {
   var vocabulary = Vocabulary {}
@@ -18,18 +36,44 @@ pub fn parse(text: Str) -> Vocabulary {
 }
 
 fn Vocabulary.add(edit self, take keyword: Keyword) {
-  for key in keys_of(keyword) { @by_word.get_or_insert(key, []).push_unique(@keywords.size) }
+  index(edit @by_word, keys_of(keyword), @keywords.size)
   @keywords.push(keyword)
 }
 
-// A keyword goes by its name, its synonyms and the last word of each former path.
+spec fn lists(by_word: Map<Text, List<Id>>, key: Str, id: Int) -> Bool {
+  by_word.get(key) is some(ids) and ids.has(id)
+}
+
+fn index(edit by_word: Map<Text, List<Id>>, keys: [Text], new: Id) {
+  claim every key: Text, id: Id {
+    lists(by_word, key, id) == (lists(old by_word, key, id) or (id == new and keys.has(key)))
+  }
+
+  for done, added in keys {
+    invariant every key: Text, id: Id {
+      lists(by_word, key, id)
+        == (lists(old by_word, key, id) or (id == new and keys[..done].has(key)))
+    }
+
+    by_word.get_or_insert(added, []).push_unique(new)
+  }
+}
+
 fn keys_of(keyword: Keyword) -> List<Text> {
+  claim every key: Text { result.has(key) == goes_by(keyword, key) }
+
   former_names = keyword.former_paths.map(path => path[path.size - 1])
   words.keys([keyword.name()] + keyword.synonyms + former_names)
 }
 
 // Returns every keyword that a word could mean when nothing says which branch it's on.
-pub fn Vocabulary.fits(self, word: Word) -> List<Id> { @by_word.get(word.key) else [] }
+pub fn Vocabulary.fits(self, word: Word) -> List<Id> {
+  claim every id: Id {
+    result.has(id) == (id < @keywords.size and goes_by(@keywords[id], word.key))
+  }
+
+  @by_word.get(word.key) else []
+}
 
 // Returns the keyword's parents from the top down, and then the keyword.
 pub fn Vocabulary.lineage(self, id: Id) -> List<Id> {
@@ -52,6 +96,12 @@ pub type Placement =
   | unknown
 
 pub fn Vocabulary.place(self, path: [Word]) -> Placement {
+  // A path of one word is never assigned by guesswork. It's already a top-level keyword, or else it
+  // has only one meaning.
+  claim if path is [word] and result is :found(id, _) {
+    @is_only_meaning(word, id) or (@keywords[id].path is [name] and name.key == word.key)
+  }
+
   // Follow the path as far as the vocabulary knows it. A former path can pick up the trail again
   // after words that are gone.
   keys = words.keys(path)
