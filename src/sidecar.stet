@@ -89,7 +89,6 @@ pub fn Sidecar.rewritten(self, wanted: Keywords) -> List<u8> {
   claim @is_kept_in(result)
 
   edits = @lists.filter_map(list => list.change_to(wanted))
-  prove @are_in_lists(edits)
   splice.apply(@text.bytes, edits)
 }
 

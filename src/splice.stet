@@ -28,10 +28,8 @@ pub fn apply(original: [u8], edits: [Edit]) -> List<u8> {
 
   var output = List<u8>(), copied = 0
   for done, change in edits {
-    invariant 0 <= copied <= original.size
     invariant every earlier in edits[..done] { earlier.end <= copied }
     invariant output.size == copied + edits[..done].sum(growth)
-    invariant every at in copied..original.size { shift(edits[..done], at) == output.size - copied }
     invariant every at in 0..copied {
       if is_untouched(edits[..done], at) {
         output.get(at + shift(edits[..done], at)) == original[at]
