@@ -23,6 +23,9 @@
 ## Other rules
 - A path that's in the vocabulary means itself. Failing that, a `was:` line that has the whole path
   wins over a renamed parent or a synonym.
+- A path's first word that isn't a top-level keyword any more has every meaning that it would have as
+  a bare word, until a later word tells them apart.
+- The last word of a former path also counts as a former name. Its other words don't.
 - A flat word isn't bare if it's on one of the photo's paths, before or after the update, or is a
   synonym of a keyword on one. So `Wrap` isn't asked about once `Knit` has brought `Props|Wrap|Knit`.
 - A bare keyword gets no path of its own if another of the photo's paths runs through it.

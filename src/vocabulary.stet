@@ -129,15 +129,17 @@ fn Vocabulary.meanings(self, keys: [Text], parents: [Id], is_bare: Bool) -> List
   candidates = @by_word.get(keys[keys.size - 1]) else return []
   current = candidates.filter(id => is_path(@keywords[id].path, keys))
   if not current.is_empty() { return current }
-  if is_bare { return candidates }
-
   moved = candidates.filter(id => @keywords[id].former_paths.any(former => is_path(former, keys)))
-  if not moved.is_empty() { return moved }
 
-  candidates.filter(id => match @keywords[id].parent {
-    some(parent) => parents.has(parent)
-    none => keys.size == 1
-  })
+  // Nothing is above a path's first word to say which branch it's on. So if it may have been at the
+  // top level, all of its meanings count, until a later word tells them apart.
+  if keys.size == 1 {
+    was_top = not moved.is_empty() or candidates.any(id => @keywords[id].parent is none)
+    return if is_bare or was_top { candidates } else { [] }
+  }
+
+  if not moved.is_empty() { return moved }
+  candidates.filter(id => @keywords[id].parent is some(parent) and parents.has(parent))
 }
 
 fn is_path(path: [Word], keys: [Text]) -> Bool {

@@ -46,6 +46,11 @@ test "a path of one word is a bare keyword" {
   expect placed("Wrap", "Cloth\n  \{wrap}\nProps\n  Wrap") == "ambiguous: Cloth, Props|Wrap"
 }
 
+test "a first word that fits two branches needs a later word to settle it" {
+  expect placed("Wrap|Blue") == "ambiguous: Poses|Swaddled, Props|Wrap"
+  expect placed("Wrap|Knit") == "Props|Wrap|Knit"
+}
+
 test "a longer path moves only where the vocabulary says that it went" {
   expect placed("Release|Print|Yes") == "Permissions|Print allowed"
   expect placed("Release|Print|No") == "stray: Permissions|No sharing"
