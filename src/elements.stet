@@ -32,7 +32,10 @@ const name_ends = ascii_set(" \t\r\n<>/=\"'")
 pub fn parse(text: Str) -> Document {
   var scanner = scan.new(text), elements = List<Element>(), open = List<Id>()
   _ = scanner.eat("\u{feff}")
-  if scanner.eat("<?xml ") { check_declaration(edit scanner) }
+  if scanner.rest.strip_prefix("<?xml") is some(rest) and rest.skip(0, blank) > 0 {
+    check_declaration(edit scanner)
+  }
+
   loop {
     _ = scanner.eat_until('<')
     start = scanner.offset()
@@ -72,6 +75,7 @@ pub fn parse(text: Str) -> Document {
 
 // New keywords are written in UTF-8, which would be garbled in a file that says it's anything else.
 fn check_declaration(edit scanner: Scanner) {
+  scanner.expect_token("<?xml")
   encoding = read_attributes(edit scanner).get("encoding") else "UTF-8"
   if not encoding.equals_no_case_ascii("UTF-8") and not encoding.equals_no_case_ascii("UTF8") {
     fail scanner.error("the encoding is {encoding}, and only UTF-8 is supported")

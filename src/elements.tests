@@ -40,7 +40,7 @@ test "broken XML is refused with its line" {
   expect problem("<a x='1' x='2'/>") == "1: the attribute x is repeated"
   expect problem("<a><!-- </a>") == "1: <!-- is never closed"
   expect problem("<!DOCTYPE a><a/>") == "1: XMP can't have a DOCTYPE"
-  expect problem("<?xml version='1.0' encoding='latin1'?><a/>")
+  expect problem("<?xml{each(" ", "\t")}version='1.0' encoding='latin1'?><a/>")
     == "1: the encoding is latin1, and only UTF-8 is supported"
   reference = each("&", "&amp", "&nbsp;", "&#0;", "&#xD800;", "&#99999999999999999999;")
   expect problem("<a>{reference}</a>") == "1: an & doesn't begin a character reference"
