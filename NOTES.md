@@ -33,3 +33,6 @@
 - Words on a path that the vocabulary doesn't have aren't added to the flat list.
 - A list that a sidecar lacks goes after its last keyword list, and declares its own namespace.
 - An XML comment inside a keyword list belongs to the item after it, and is removed with that item.
+- A sidecar with a DOCTYPE, two of the same list, or keywords that aren't plain list items is refused.
+- A sidecar that's already up to date isn't rewritten. One that's saved keeps its permissions, but not
+  its hard links.
