@@ -30,7 +30,8 @@
   synonym of a keyword on one. So `Wrap` isn't asked about once `Knit` has brought `Props|Wrap|Knit`.
 - A bare keyword gets no path of its own if another of the photo's paths runs through it.
 - Paths keep their order. New paths and new flat words go at the end, and exact repeats are dropped.
-- Words on a path that the vocabulary doesn't have aren't added to the flat list.
+- A path brings the keywords that it runs through to the flat list, even if it's left for review. Its
+  other words aren't added. So `Props|Froggy` brings `Props`, and not `Froggy` from `Poses|Froggy`.
 - A list that a sidecar lacks goes after its last keyword list, and declares its own namespace.
 - An XML comment inside a keyword list belongs to the item after it, and is removed with that item.
 - A sidecar with a DOCTYPE, two of the same list, or keywords that aren't plain list items is refused.

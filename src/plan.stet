@@ -31,15 +31,12 @@ spec fn is_certain(vocabulary: Vocabulary, flat: [Word], path: [Word]) -> Bool {
   }
 }
 
-// A path that the photo will have, and the last keyword on it that's in the vocabulary.
-type Tag { path: List<Word>, keyword: Id? }
-
 // `flat` is the words of all the photo's flat lists.
 pub fn Plan.new(vocabulary: Vocabulary, paths: [List<Word>], flat: [Word]) -> Plan {
   // No path is lost, and a bare keyword is never assigned by guesswork.
-  claim every path in paths { result.paths.has(move_path(vocabulary, path).path) }
+  claim every path in paths { result.paths.has(move_path(vocabulary, path)) }
   claim every path in result.paths {
-    paths.any(was => move_path(vocabulary, was).path == path) or is_certain(vocabulary, flat, path)
+    paths.any(was => move_path(vocabulary, was) == path) or is_certain(vocabulary, flat, path)
   }
 
   // A flat word that's on none of the old paths goes only if it has exactly one meaning.
@@ -55,14 +52,14 @@ pub fn Plan.new(vocabulary: Vocabulary, paths: [List<Word>], flat: [Word]) -> Pl
   // A flat word is bare unless it's there because of a path.
   explained = keys_explained_by(vocabulary, moved)
   bare = flat.filter(word => not old_keys.has(word.key) and not explained.has(word.key))
-  tags = moved + tags_for_bare(vocabulary, bare, moved)
+  new_paths = moved + paths_for_bare(vocabulary, bare, moved)
 
-  needed = keys_explained_by(vocabulary, tags)
+  needed = keys_explained_by(vocabulary, new_paths)
   replaced = flat.filter(word => old_keys.has(word.key) or only_fit(vocabulary, word) is not none)
-  listed = keywords_on(vocabulary, tags).filter(id => not vocabulary.keywords[id].is_heading)
+  listed = keywords_on(vocabulary, new_paths).filter(id => not vocabulary.keywords[id].is_heading)
   names = listed.map(id => vocabulary.keywords[id].name())
   var plan = Plan {
-    paths: Set.of(tags.map(tag => tag.path)).keys(),
+    paths: Set.of(new_paths).keys(),
     questions: [],
     unknown: [],
     obsolete: Set.of(words.keys(replaced.filter(word => not needed.has(word.key)))),
@@ -102,9 +99,9 @@ fn Plan.respelled(self, word: Word) -> Word {
   @names.get(word.key) else word
 }
 
-fn move_path(vocabulary: Vocabulary, path: [Word]) -> Tag {
-  :found(id, rest) = vocabulary.place(path) else return Tag { path, keyword: none }
-  Tag { path: vocabulary.keywords[id].path + rest, keyword: id }
+fn move_path(vocabulary: Vocabulary, path: [Word]) -> List<Word> {
+  :found(id, rest) = vocabulary.place(path) else return path
+  vocabulary.keywords[id].path + rest
 }
 
 fn only_fit(vocabulary: Vocabulary, word: Word) -> Id? {
@@ -114,22 +111,22 @@ fn only_fit(vocabulary: Vocabulary, word: Word) -> Id? {
 }
 
 // A keyword that another path already runs through doesn't get a path of its own.
-fn tags_for_bare(vocabulary: Vocabulary, bare: [Word], moved: [Tag]) -> List<Tag> {
-  claim every tag in result { is_certain(vocabulary, bare, tag.path) }
+fn paths_for_bare(vocabulary: Vocabulary, bare: [Word], moved: [List<Word>]) -> List<List<Word>> {
+  claim every path in result { is_certain(vocabulary, bare, path) }
 
   assigned = bare.filter_map(word => only_fit(vocabulary, word))
   var implied = keywords_on(vocabulary, moved)
   for id in assigned {
-    if vocabulary.keywords[id].parent is some(parent) { implied.extend(vocabulary.lineage(parent)) }
+    path = vocabulary.keywords[id].path
+    implied.extend(vocabulary.lineage(path[..path.size - 1]))
   }
 
-  assigned
-    .filter(id => not implied.has(id))
-    .map(id => Tag { path: vocabulary.keywords[id].path, keyword: id })
+  assigned.filter(id => not implied.has(id)).map(id => vocabulary.keywords[id].path)
 }
 
-fn keywords_on(vocabulary: Vocabulary, tags: [Tag]) -> Set<Id> {
-  Set.of(tags.filter_map(tag => tag.keyword).flat_map(id => vocabulary.lineage(id)))
+// A path that's left for review counts too, as far as it's in the vocabulary.
+fn keywords_on(vocabulary: Vocabulary, paths: [List<Word>]) -> Set<Id> {
+  Set.of(paths.flat_map(path => vocabulary.lineage(path)))
 }
 
 fn keys_on(paths: [List<Word>]) -> Set<Text> {
@@ -139,13 +136,13 @@ fn keys_on(paths: [List<Word>]) -> Set<Text> {
 }
 
 // A path accounts for each of its words in a flat list, and for their synonyms.
-fn keys_explained_by(vocabulary: Vocabulary, tags: [Tag]) -> Set<Text> {
-  claim every tag in tags {
-    every word in tag.path { result.has(word.key) }
+fn keys_explained_by(vocabulary: Vocabulary, paths: [List<Word>]) -> Set<Text> {
+  claim every path in paths {
+    every word in path { result.has(word.key) }
   }
 
-  var keys = keys_on(tags.map(tag => tag.path))
-  for id in keywords_on(vocabulary, tags) {
+  var keys = keys_on(paths)
+  for id in keywords_on(vocabulary, paths) {
     keys.extend(words.keys(vocabulary.keywords[id].synonyms))
   }
 

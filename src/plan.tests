@@ -86,6 +86,15 @@ test "a doubtful path is left with its flat words" {
   expect photo.asked() == [(Doubt.stray_path, "Release|Print|No"), (Doubt.ambiguous_path, "Wrap")]
 }
 
+test "the keywords that a doubtful path runs through are in the flat list too" {
+  expect Photo { paths: "Props|Froggy", flat: "Froggy" }.updated()
+    == Photo { paths: "Props|Froggy", flat: "Froggy, Props" }
+  expect Photo { paths: "Props|Froggy", flat: "Stuff" }.updated()
+    == Photo { paths: "Props|Froggy", flat: "Props" }
+  text = "Props\n  Basket\n    \{bowl}\n  Dish\n    \{bowl}"
+  expect Photo { paths: "Props|Bowl" }.updated(text) == Photo { paths: "Props|Bowl", flat: "Props" }
+}
+
 test "what the vocabulary doesn't have is kept and listed" {
   photo = Photo { paths: "Places|Home, Clients|Okafor", flat: "Home, Clients, Okafor, sepia" }
   expect photo.updated() == Photo {

@@ -9,10 +9,13 @@ pub type Vocabulary {
   pub readonly keywords: List<Keyword> = [],
   // For each word's key, the keywords that go by it.
   by_word: Map<Text, List<Id>> = Map(),
+  // For the keys of each current path, its keyword.
+  by_path: Map<List<Text>, Id> = Map(),
 }
   claim every key: Text, id: Id {
     lists(@by_word, key, id) == (id < @keywords.size and goes_by(@keywords[id], key))
   }
+  claim every keys, id in @by_path { id < @keywords.size and is_path(@keywords[id].path, keys) }
 
 // A keyword goes by its name, its synonyms and the last word of each former path.
 pub spec fn goes_by(keyword: Keyword, key: Str) -> Bool {
@@ -37,6 +40,7 @@ pub fn parse(text: Str) -> Vocabulary {
 
 fn Vocabulary.add(edit self, take keyword: Keyword) {
   index(edit @by_word, keys_of(keyword), @keywords.size)
+  @by_path[words.keys(keyword.path)] = @keywords.size
   @keywords.push(keyword)
 }
 
@@ -75,15 +79,15 @@ pub fn Vocabulary.fits(self, word: Word) -> List<Id> {
   @by_word.get(word.key) else []
 }
 
-// Returns the keyword's parents from the top down, and then the keyword.
-pub fn Vocabulary.lineage(self, id: Id) -> List<Id> {
-  var ids: List<Id> = [id], at = id
-  while @keywords[at].parent is some(parent) {
-    ids.push(parent)
-    at = parent
+// Returns the keywords that a path runs through as it stands, from the top down.
+pub fn Vocabulary.lineage(self, path: [Word]) -> List<Id> {
+  keys = words.keys(path)
+  var ids = List<Id>()
+  for size in 1..=path.size {
+    if @by_path.get(keys[..size]) is some(id) { ids.push(id) }
   }
 
-  ids.reversed()
+  ids
 }
 
 pub type Placement =
@@ -126,9 +130,8 @@ pub fn Vocabulary.place(self, path: [Word]) -> Placement {
 // Returns the keywords that a path can mean, given what it means without its last word.
 // Lightroom writes a keyword with no parent as a path of one word, which is as bare as a flat one.
 fn Vocabulary.meanings(self, keys: [Text], parents: [Id], is_bare: Bool) -> List<Id> {
+  if @by_path.get(keys) is some(current) { return [current] }
   candidates = @by_word.get(keys[keys.size - 1]) else return []
-  current = candidates.filter(id => is_path(@keywords[id].path, keys))
-  if not current.is_empty() { return current }
   moved = candidates.filter(id => @keywords[id].former_paths.any(former => is_path(former, keys)))
 
   // Nothing is above a path's first word to say which branch it's on. So if it may have been at the

@@ -75,5 +75,7 @@ test "a whole former path settles what a renamed parent leaves open" {
 
 test "a lineage runs from the top down" {
   vocabulary = parse("A\n  B\n  C\n    D")
-  expect vocabulary.lineage(3) == [0, 2, 3]
+  expect vocabulary.lineage(words.split_path("a|c|d")) == [0, 2, 3]
+  expect vocabulary.lineage(words.split_path("A|D")) == [0]
+  expect vocabulary.lineage(words.split_path("C|D")).is_empty()
 }
