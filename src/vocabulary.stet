@@ -1,6 +1,6 @@
 // Finds what a photo's words and paths mean in the new keyword tree.
 import ./outline { Keyword }
-import ./words { Word }
+import ./words { Word, keys_in }
 
 // A keyword's position in the vocabulary.
 pub type Id = Size
@@ -15,7 +15,11 @@ pub type Vocabulary {
   claim every key: Text, id: Id {
     lists(@by_word, key, id) == (id < @keywords.size and goes_by(@keywords[id], key))
   }
-  claim every keys, id in @by_path { id < @keywords.size and is_path(@keywords[id].path, keys) }
+  claim every _, ids in @by_word { ids.all_distinct(id => id) }
+  claim every keys, id in @by_path { id < @keywords.size and keys_in(@keywords[id].path) == keys }
+  claim every id, keyword in @keywords {
+    keyword.path.size > 0 and @by_path.get(keys_in(keyword.path)) == id
+  }
 
 // A keyword goes by its name, its synonyms and the last word of each former path.
 pub spec fn goes_by(keyword: Keyword, key: Str) -> Bool {
@@ -32,6 +36,48 @@ pub spec fn Vocabulary.is_only_meaning(self, word: Word, id: Int) -> Bool {
     and every other, keyword in @keywords { goes_by(keyword, word.key) == (other == id) }
 }
 
+// No keyword goes by the word.
+pub spec fn Vocabulary.lacks(self, word: Word) -> Bool {
+  every keyword in @keywords { not goes_by(keyword, word.key) }
+}
+
+pub spec fn is_at(keyword: Keyword, keys: [Text]) -> Bool { keys_in(keyword.path) == keys }
+
+pub spec fn was_at(keyword: Keyword, keys: [Text]) -> Bool {
+  keyword.former_paths.any(former => keys_in(former) == keys)
+}
+
+// The path with these keys could mean this keyword. A current path comes first, then a whole former
+// path, and then a word below something that the rest of the path could mean.
+pub spec fn Vocabulary.could_mean(self, keys: [Text], id: Int, is_bare: Bool) -> Bool {
+  decreases keys.size
+
+  key = keys.last() else return false
+  keyword = @keywords.get(id) else return false
+  if @keywords.any(other => is_at(other, keys)) { return is_at(keyword, keys) }
+  if keys.size == 1 {
+    was_top =
+      @keywords.any(other => was_at(other, keys) or (other.parent is none and goes_by(other, key)))
+    return goes_by(keyword, key) and (is_bare or was_top)
+  }
+
+  if @keywords.any(other => was_at(other, keys)) { return was_at(keyword, keys) }
+  goes_by(keyword, key)
+    and keyword.parent is some(parent)
+    and @could_mean(keys[..keys.size - 1], parent, is_bare)
+}
+
+// The path's first `known` words can mean nothing but this keyword, and the vocabulary has none of
+// the words after them.
+pub spec fn Vocabulary.leads_to(self, path: [Word], known: Int, id: Int) -> Bool {
+  1 <= known <= path.size
+    and 0 <= id < @keywords.size
+    and (every at in known..path.size { @lacks(path[at]) })
+    and every other in 0..@keywords.size {
+      @could_mean(keys_in(path)[..known], other, path.size == 1) == (other == id)
+    }
+}
+
 pub fn parse(text: Str) -> Vocabulary {
   var vocabulary = Vocabulary {}
   for keyword in outline.parse(text) { vocabulary.add(keyword) }
@@ -39,8 +85,10 @@ pub fn parse(text: Str) -> Vocabulary {
 }
 
 fn Vocabulary.add(edit self, take keyword: Keyword) {
+  keys = words.keys(keyword.path)
+  if keys.is_empty() or @by_path.has(keys) { panic("the outline gives each keyword its own path") }
   index(edit @by_word, keys_of(keyword), @keywords.size)
-  @by_path[words.keys(keyword.path)] = @keywords.size
+  @by_path[keys] = @keywords.size
   @keywords.push(keyword)
 }
 
@@ -49,11 +97,14 @@ spec fn lists(by_word: Map<Text, List<Id>>, key: Str, id: Int) -> Bool {
 }
 
 fn index(edit by_word: Map<Text, List<Id>>, keys: [Text], new: Id) {
+  proved require every _, ids in by_word { ids.all_distinct(id => id) }
+  claim every _, ids in by_word { ids.all_distinct(id => id) }
   claim every key: Text, id: Id {
     lists(by_word, key, id) == (lists(old by_word, key, id) or (id == new and keys.has(key)))
   }
 
   for done, added in keys {
+    invariant every _, ids in by_word { ids.all_distinct(id => id) }
     invariant every key: Text, id: Id {
       lists(by_word, key, id)
         == (lists(old by_word, key, id) or (id == new and keys[..done].has(key)))
@@ -75,6 +126,9 @@ pub fn Vocabulary.fits(self, word: Word) -> List<Id> {
   claim every id: Id {
     result.has(id) == (id < @keywords.size and goes_by(@keywords[id], word.key))
   }
+
+  claim result.all_distinct(id => id)
+  claim result.is_empty() == @lacks(word)
 
   @by_word.get(word.key) else []
 }
@@ -106,13 +160,37 @@ pub fn Vocabulary.place(self, path: [Word]) -> Placement {
     @is_only_meaning(word, id) or (@keywords[id].path is [name] and name.key == word.key)
   }
 
+  // A path is found if, and only if, the vocabulary leads it to just one keyword.
+  claim if result is :found(id, rest) {
+    @leads_to(path, path.size - rest.size, id) and rest == path[path.size - rest.size..]
+  }
+
+  claim every known in 1..=path.size {
+    every id in 0..@keywords.size {
+      if @leads_to(path, known, id) {
+        result is :found(found, rest) and found == id and rest == path[known..]
+      }
+    }
+  }
+
+  // Any other is asked about, unless the vocabulary has none of its words.
+  claim (result is :unknown) == every word in path { @lacks(word) }
+
   // Follow the path as far as the vocabulary knows it. A former path can pick up the trail again
   // after words that are gone.
   keys = words.keys(path)
   var reached = List<Id>(), meanings = List<Id>(), known = 0
-  for size in 1..=path.size {
-    reached = @meanings(keys[..size], reached, is_bare: path.size == 1)
-    if not reached.is_empty() { (meanings, known) = (reached, size) }
+  for done in 0..path.size {
+    invariant 0 <= known <= done and (known == 0) == meanings.is_empty()
+    invariant @are_meanings(reached, keys[..done], path.size == 1)
+    invariant @are_meanings(meanings, keys[..known], path.size == 1)
+    invariant known == 0 or not @lacks(path[known - 1])
+    invariant every size in known + 1..done + 1 {
+      every id in 0..@keywords.size { not @could_mean(keys[..size], id, path.size == 1) }
+    }
+
+    reached = @meanings(keys[..done + 1], reached, is_bare: path.size == 1)
+    if not reached.is_empty() { (meanings, known) = (reached, done + 1) }
   }
 
   rest = path[known..]
@@ -120,6 +198,15 @@ pub fn Vocabulary.place(self, path: [Word]) -> Placement {
     return :stray(@fits(word))
   }
 
+  prove every size in 1..=path.size {
+    every id in 0..@keywords.size {
+      if @leads_to(path, size, id) {
+        size == known and meanings.has(id) and every other in meanings { other == id }
+      }
+    }
+  }
+
+  prove meanings.size < 2 or meanings[0] != meanings[1]
   match meanings {
     [] => :unknown
     [id] => :found(id, rest)
@@ -127,9 +214,60 @@ pub fn Vocabulary.place(self, path: [Word]) -> Placement {
   }
 }
 
+// What mustn't happen to a path, whatever the rules for following one are.
+pub proof fn no_path_is_misplaced(vocabulary: Vocabulary, path: [Word], id: Id) {
+  require id < vocabulary.keywords.size and path.size > 0
+
+  spec keyword = vocabulary.keywords[id]
+  spec keys = keys_in(path)
+  spec is_sent_there = vocabulary.place(path) is :found(found, []) and found == id
+  spec is_current = vocabulary.keywords.any(other => is_at(other, keys))
+  spec is_shared = any at, other in vocabulary.keywords { at != id and was_at(other, keys) }
+
+  // A current path stays where it is.
+  claim if is_at(keyword, keys) { is_sent_there }
+
+  // A former path goes to the keyword that lists it, and is left if two do.
+  claim if was_at(keyword, keys) and not is_current and path.size > 1 and not is_shared {
+    is_sent_there
+  }
+
+  claim if was_at(keyword, keys) and not is_current and is_shared {
+    vocabulary.place(path) is not :found(_, _)
+  }
+
+  // A path that ends in one of the vocabulary's words only goes to a keyword that goes by that
+  // word, so a No can't become a Yes.
+  claim if vocabulary.place(path) is :found(found, rest)
+      and found == id
+      and not vocabulary.lacks(path[path.size - 1]) {
+    rest.is_empty() and goes_by(keyword, keys[keys.size - 1])
+  }
+
+  // Nor does a longer path jump to another branch on the strength of its last word.
+  claim if is_sent_there
+      and path.size > 1
+      and not is_at(keyword, keys)
+      and not was_at(keyword, keys) {
+    keyword.parent is some(parent)
+      and parent < vocabulary.keywords.size
+      and goes_by(vocabulary.keywords[parent], keys[keys.size - 2])
+  }
+}
+
+spec fn Vocabulary.are_meanings(self, ids: [Id], keys: [Text], is_bare: Bool) -> Bool {
+  ids.all_distinct(id => id) and every id: Id { ids.has(id) == @could_mean(keys, id, is_bare) }
+}
+
 // Returns the keywords that a path can mean, given what it means without its last word.
 // Lightroom writes a keyword with no parent as a path of one word, which is as bare as a flat one.
 fn Vocabulary.meanings(self, keys: [Text], parents: [Id], is_bare: Bool) -> List<Id> {
+  proved require keys.size > 0 and @are_meanings(parents, keys[..keys.size - 1], is_bare)
+  claim @are_meanings(result, keys, is_bare)
+  claim every id in result {
+    id < @keywords.size and goes_by(@keywords[id], keys[keys.size - 1])
+  }
+
   if @by_path.get(keys) is some(current) { return [current] }
   candidates = @by_word.get(keys[keys.size - 1]) else return []
   moved = candidates.filter(id => @keywords[id].former_paths.any(former => is_path(former, keys)))
@@ -146,5 +284,7 @@ fn Vocabulary.meanings(self, keys: [Text], parents: [Id], is_bare: Bool) -> List
 }
 
 fn is_path(path: [Word], keys: [Text]) -> Bool {
+  claim result == (keys_in(path) == keys)
+
   path.size == keys.size and every at in 0..keys.size { path[at].key == keys[at] }
 }

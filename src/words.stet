@@ -11,7 +11,14 @@ pub fn split_path(text: Str) -> List<Word> { text.split('|').map(name => Word(na
 
 pub fn path_text(path: [Word]) -> Text { path.map(word => word.text).join("|") }
 
-pub fn keys(path: [Word]) -> List<Text> { path.map(word => word.key) }
+pub fn keys(path: [Word]) -> List<Text> {
+  claim result == keys_in(path)
+
+  path.map(word => word.key)
+}
+
+// Two paths are the same, however they're spelled, if they have the same keys.
+pub spec fn keys_in(path: [Word]) -> [Text] { path.map(word => word.key) }
 
 expect Word(" Cafe\u{301} ").key == Word("CAFÉ").key
 expect path_text(split_path("Props | Wraps||")) == "Props | Wraps||"
