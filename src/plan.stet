@@ -1,5 +1,6 @@
 // Decides what one photo's keywords become.
-import ./vocabulary { Id, Vocabulary }
+import ./outline { Keyword }
+import ./vocabulary { Id, Vocabulary, runs_through }
 import ./words { Word }
 
 pub type Doubt = ambiguous_word | ambiguous_path | stray_path
@@ -18,11 +19,50 @@ pub type Plan {
   names: Map<Text, Word>,
 }
   claim every key in @obsolete { not is_on(@paths, key) }
-  claim every key, name in @names { name.key == key }
+  claim every key, name in @names { name.key == key and is_on(@paths, key) }
 
 spec fn is_on(paths: [List<Word>], key: Str) -> Bool { paths.any(path => has_key(path, key)) }
 
 spec fn has_key(list: [Word], key: Str) -> Bool { list.any(word => word.key == key) }
+
+spec fn is_tagged(paths: [List<Word>], keyword: Keyword) -> Bool {
+  paths.any(path => runs_through(path, keyword))
+}
+
+// The word is on one of the paths, or is a synonym of a keyword that is.
+spec fn is_needed(vocabulary: Vocabulary, paths: [List<Word>], key: Str) -> Bool {
+  is_on(paths, key)
+    or vocabulary.keywords.any(
+      keyword => is_tagged(paths, keyword) and has_key(keyword.synonyms, key)
+    )
+}
+
+// The word is the name of a keyword on one of the paths, and that isn't a heading.
+spec fn is_name_on(vocabulary: Vocabulary, paths: [List<Word>], word: Word) -> Bool {
+  vocabulary.keywords.any(
+    keyword => is_tagged(paths, keyword) and not keyword.is_heading and keyword.path.last() == word
+  )
+}
+
+spec fn has_one_meaning(vocabulary: Vocabulary, word: Word) -> Bool {
+  any id in 0..vocabulary.keywords.size { vocabulary.is_only_meaning(word, id) }
+}
+
+spec fn leads_nowhere(vocabulary: Vocabulary, path: [Word]) -> Bool {
+  every known in 1..=path.size {
+    every id in 0..vocabulary.keywords.size { not vocabulary.leads_to(path, known, id) }
+  }
+}
+
+// A path goes where the vocabulary leads it, with the words below that keyword. Or else it stays.
+spec fn becomes(vocabulary: Vocabulary, path: [Word], new: [Word]) -> Bool {
+  if leads_nowhere(vocabulary, path) { return new == path }
+  any known in 1..=path.size {
+    any id, keyword in vocabulary.keywords {
+      vocabulary.leads_to(path, known, id) and new == keyword.path + path[known..]
+    }
+  }
+}
 
 // One of the flat words can mean nothing but the keyword that has this path.
 spec fn is_certain(vocabulary: Vocabulary, flat: [Word], path: [Word]) -> Bool {
@@ -34,17 +74,35 @@ spec fn is_certain(vocabulary: Vocabulary, flat: [Word], path: [Word]) -> Bool {
 // `flat` is the words of all the photo's flat lists.
 pub fn Plan.new(vocabulary: Vocabulary, paths: [List<Word>], flat: [Word]) -> Plan {
   // No path is lost, and a bare keyword is never assigned by guesswork.
-  claim every path in paths { result.paths.has(move_path(vocabulary, path)) }
-  claim every path in result.paths {
-    paths.any(was => move_path(vocabulary, was) == path) or is_certain(vocabulary, flat, path)
+  claim every path in paths { result.paths.any(new => becomes(vocabulary, path, new)) }
+  claim every new in result.paths {
+    paths.any(path => becomes(vocabulary, path, new)) or is_certain(vocabulary, flat, new)
   }
 
-  // A flat word that's on none of the old paths goes only if it has exactly one meaning.
+  // A bare keyword that has just one meaning is given it.
   claim every word in flat {
-    if result.obsolete.has(word.key) and not is_on(paths, word.key) {
-      any id in 0..vocabulary.keywords.size { vocabulary.is_only_meaning(word, id) }
+    every id, keyword in vocabulary.keywords {
+      if vocabulary.is_only_meaning(word, id) and not is_on(paths, word.key) {
+        is_tagged(result.paths, keyword) or is_on(result.paths, word.key)
+      }
     }
   }
+
+  // A flat word that no path needs goes if it was on an old path or has exactly one meaning.
+  claim every word in flat {
+    result.obsolete.has(word.key)
+      == (not is_needed(vocabulary, result.paths, word.key)
+        and (is_on(paths, word.key) or has_one_meaning(vocabulary, word)))
+  }
+
+  // The names for the flat lists are just those of the keywords on the paths, apart from headings.
+  claim every keyword in vocabulary.keywords {
+    if is_tagged(result.paths, keyword) and not keyword.is_heading {
+      result.names.has(keyword.name().key)
+    }
+  }
+
+  claim every _, name in result.names { is_name_on(vocabulary, result.paths, name) }
 
   moved = paths.map(path => move_path(vocabulary, path))
   old_keys = keys_on(paths)
@@ -52,18 +110,25 @@ pub fn Plan.new(vocabulary: Vocabulary, paths: [List<Word>], flat: [Word]) -> Pl
   // A flat word is bare unless it's there because of a path.
   explained = keys_explained_by(vocabulary, moved)
   bare = flat.filter(word => not old_keys.has(word.key) and not explained.has(word.key))
-  new_paths = moved + paths_for_bare(vocabulary, bare, moved)
+  new_paths = with_paths_for_bare(vocabulary, bare, moved)
+  proof needs_grow(vocabulary, moved, new_paths)
+  prove every word in flat {
+    every id, keyword in vocabulary.keywords {
+      if vocabulary.is_only_meaning(word, id) and not is_on(paths, word.key) {
+        is_tagged(new_paths, keyword) or is_on(new_paths, word.key)
+      }
+    }
+  } by {
+    cases explained.has(word.key)
+  }
 
   needed = keys_explained_by(vocabulary, new_paths)
-  replaced = flat.filter(word => old_keys.has(word.key) or only_fit(vocabulary, word) is not none)
-  listed = keywords_on(vocabulary, new_paths).filter(id => not vocabulary.keywords[id].is_heading)
-  names = listed.map(id => vocabulary.keywords[id].name())
   var plan = Plan {
-    paths: Set.of(new_paths).keys(),
+    paths: new_paths,
     questions: [],
     unknown: [],
-    obsolete: Set.of(words.keys(replaced.filter(word => not needed.has(word.key)))),
-    names: Map.of(names, name => (name.key, name)),
+    obsolete: obsolete_keys(vocabulary, flat, old_keys, needed),
+    names: names_on(vocabulary, new_paths),
   }
 
   for path in Set.of(paths) { plan.review_path(vocabulary, path) }
@@ -85,12 +150,60 @@ pub fn Plan.flat_list(self, list: [Word]) -> List<Word> {
     if not @obsolete.has(word.key) { has_key(result, word.key) }
   }
 
+  // It gets all the names, and nothing else is new. Other words keep their spelling.
+  claim every _, name in @names { result.has(name) }
+  claim every word in list {
+    if not @obsolete.has(word.key) and not @names.has(word.key) { result.has(word) }
+  }
+
+  claim every word in result {
+    @names.get(word.key) == word or (list.has(word) and not @obsolete.has(word.key))
+  }
+
   kept = list.filter(word => not @obsolete.has(word.key)).map(word => @respelled(word))
   prove every word in list {
     if not @obsolete.has(word.key) { kept.has(@respelled(word)) }
   }
 
   Set.of(kept + @names.values()).keys()
+}
+
+// What the photographer can rely on in each of a photo's flat lists.
+pub proof fn flat_list_is_in_step(
+  vocabulary: Vocabulary,
+  paths: [List<Word>],
+  flat: [Word],
+  list: [Word],
+) {
+  require every word in list { flat.has(word) }
+  require Plan(vocabulary, paths, flat) returns _
+  require Plan(vocabulary, paths, flat).flat_list(list) returns _
+
+  spec plan = Plan(vocabulary, paths, flat)
+  spec new = plan.flat_list(list)
+
+  // It has each keyword on the photo's paths, apart from headings, and gains no other word.
+  claim every keyword in vocabulary.keywords {
+    if is_tagged(plan.paths, keyword) and not keyword.is_heading {
+      has_key(new, keyword.name().key)
+    }
+  }
+
+  claim every word in new { list.has(word) or is_name_on(vocabulary, plan.paths, word) }
+
+  // An old parent goes if, and only if, no remaining path needs it. So does a former name.
+  claim every word in list {
+    if is_on(paths, word.key) or has_one_meaning(vocabulary, word) {
+      has_key(new, word.key) == is_needed(vocabulary, plan.paths, word.key)
+    }
+  }
+
+  // A word that the vocabulary doesn't know is only touched if it was on a path that moved.
+  claim every word in list {
+    if vocabulary.lacks(word) and not new.has(word) {
+      paths.any(path => has_key(path, word.key) and not plan.paths.has(path))
+    }
+  }
 }
 
 fn Plan.respelled(self, word: Word) -> Word {
@@ -100,32 +213,162 @@ fn Plan.respelled(self, word: Word) -> Word {
 }
 
 fn move_path(vocabulary: Vocabulary, path: [Word]) -> List<Word> {
+  claim becomes(vocabulary, path, result)
+
   :found(id, rest) = vocabulary.place(path) else return path
   vocabulary.keywords[id].path + rest
 }
 
 fn only_fit(vocabulary: Vocabulary, word: Word) -> Id? {
-  claim if result is some(id) { vocabulary.is_only_meaning(word, id) }
+  claim every id: Id { (result == id) == vocabulary.is_only_meaning(word, id) }
 
   if vocabulary.fits(word) is [id] { id } else { none }
 }
 
 // A keyword that another path already runs through doesn't get a path of its own.
-fn paths_for_bare(vocabulary: Vocabulary, bare: [Word], moved: [List<Word>]) -> List<List<Word>> {
-  claim every path in result { is_certain(vocabulary, bare, path) }
+fn with_paths_for_bare(
+  vocabulary: Vocabulary,
+  bare: [Word],
+  moved: [List<Word>],
+) -> List<List<Word>> {
+  claim every path in moved { result.has(path) }
+  claim every path in result { moved.has(path) or is_certain(vocabulary, bare, path) }
+  claim every word in bare {
+    every id, keyword in vocabulary.keywords {
+      if vocabulary.is_only_meaning(word, id) { is_tagged(result, keyword) }
+    }
+  }
 
   assigned = bare.filter_map(word => only_fit(vocabulary, word))
+  implied = implied_keywords(vocabulary, moved, assigned)
+  added = assigned.filter(id => not implied.has(id)).map(id => vocabulary.keywords[id].path)
+  prove every id in assigned { implied.has(id) or added.has(vocabulary.keywords[id].path) }
+  prove every path in added { is_certain(vocabulary, bare, path) }
+  paths = without_repeats(moved[..] + added[..])
+  prove every path in moved { paths.has(path) }
+  prove every id in assigned { implied.has(id) or paths.has(vocabulary.keywords[id].path) }
+  prove every id in assigned { is_tagged(paths, vocabulary.keywords[id]) } by {
+    the_deepest_is_added(vocabulary, moved, assigned, paths, id)
+  }
+
+  paths
+}
+
+fn without_repeats(list: [List<Word>]) -> List<List<Word>> {
+  claim every path in list { result.has(path) }
+  claim every path in result { list.has(path) }
+
+  Set.of(list).keys()
+}
+
+spec fn is_above(keyword: Keyword, other: Keyword) -> Bool {
+  keyword.path.size < other.path.size and runs_through(other.path, keyword)
+}
+
+spec fn is_implied(vocabulary: Vocabulary, moved: [List<Word>], assigned: [Id], id: Id) -> Bool {
+  vocabulary.keywords.get(id) is some(keyword)
+    and (is_tagged(moved, keyword)
+      or assigned.any(
+        other => vocabulary.keywords.get(other) is some(below) and is_above(keyword, below)
+      ))
+}
+
+fn implied_keywords(vocabulary: Vocabulary, moved: [List<Word>], assigned: [Id]) -> Set<Id> {
+  claim every id: Id {
+    result.has(id) == is_implied(vocabulary, moved, assigned, id)
+  }
+
   var implied = keywords_on(vocabulary, moved)
-  for id in assigned {
-    path = vocabulary.keywords[id].path
+  for done, below in assigned {
+    invariant every id: Id {
+      implied.has(id) == is_implied(vocabulary, moved, assigned[..done], id)
+    }
+
+    path = vocabulary.keywords[below].path
     implied.extend(vocabulary.lineage(path[..path.size - 1]))
   }
 
-  assigned.filter(id => not implied.has(id)).map(id => vocabulary.keywords[id].path)
+  implied
+}
+
+// A keyword that gets no path because one below it does is still on a path in the end.
+proof fn the_deepest_is_added(
+  vocabulary: Vocabulary,
+  moved: [List<Word>],
+  assigned: [Id],
+  paths: [List<Word>],
+  id: Id,
+) {
+  require assigned.has(id)
+  require every path in moved { paths.has(path) }
+  require every other in assigned {
+    other < vocabulary.keywords.size
+      and (is_implied(vocabulary, moved, assigned, other)
+        or paths.has(vocabulary.keywords[other].path))
+  }
+
+  claim is_tagged(paths, vocabulary.keywords[id])
+  decreases assigned.count(
+    other => vocabulary.keywords[other].path.size > vocabulary.keywords[id].path.size
+  )
+
+  if assigned.first_where(other => is_above(vocabulary.keywords[id], vocabulary.keywords[other]))
+      is some(below) {
+    the_deepest_is_added(vocabulary, moved, assigned, paths, below)
+  }
+}
+
+// More paths need more words.
+proof fn needs_grow(vocabulary: Vocabulary, some_paths: [List<Word>], paths: [List<Word>]) {
+  require every path in some_paths { paths.has(path) }
+  claim every keyword in vocabulary.keywords {
+    if is_tagged(some_paths, keyword) { is_tagged(paths, keyword) }
+  }
+
+  claim every key: Text {
+    if is_on(some_paths, key) { is_on(paths, key) }
+  }
+
+  claim every key: Text {
+    if is_needed(vocabulary, some_paths, key) { is_needed(vocabulary, paths, key) }
+  }
+}
+
+fn obsolete_keys(
+  vocabulary: Vocabulary,
+  flat: [Word],
+  old_keys: Set<Text>,
+  needed: Set<Text>,
+) -> Set<Text> {
+  claim every key in result { not needed.has(key) }
+  claim every word in flat {
+    result.has(word.key)
+      == (not needed.has(word.key)
+        and (old_keys.has(word.key) or has_one_meaning(vocabulary, word)))
+  }
+
+  replaced = flat.filter(word => old_keys.has(word.key) or only_fit(vocabulary, word) is not none)
+  Set.of(words.keys(replaced.filter(word => not needed.has(word.key))))
+}
+
+fn names_on(vocabulary: Vocabulary, paths: [List<Word>]) -> Map<Text, Word> {
+  claim every key, name in result { name.key == key and is_name_on(vocabulary, paths, name) }
+  claim every key, _ in result { is_on(paths, key) }
+  claim every keyword in vocabulary.keywords {
+    if is_tagged(paths, keyword) and not keyword.is_heading { result.has(keyword.name().key) }
+  }
+
+  listed = keywords_on(vocabulary, paths).filter(id => not vocabulary.keywords[id].is_heading)
+  names = listed.map(id => vocabulary.keywords[id].name())
+  Map.of(names, name => (name.key, name))
 }
 
 // A path that's left for review counts too, as far as it's in the vocabulary.
 fn keywords_on(vocabulary: Vocabulary, paths: [List<Word>]) -> Set<Id> {
+  claim every id: Id {
+    result.has(id) == (id < vocabulary.keywords.size and is_tagged(paths, vocabulary.keywords[id]))
+  }
+
   Set.of(paths.flat_map(path => vocabulary.lineage(path)))
 }
 
@@ -137,9 +380,7 @@ fn keys_on(paths: [List<Word>]) -> Set<Text> {
 
 // A path accounts for each of its words in a flat list, and for their synonyms.
 fn keys_explained_by(vocabulary: Vocabulary, paths: [List<Word>]) -> Set<Text> {
-  claim every path in paths {
-    every word in path { result.has(word.key) }
-  }
+  claim every key: Text { result.has(key) == is_needed(vocabulary, paths, key) }
 
   var keys = keys_on(paths)
   for id in keywords_on(vocabulary, paths) {

@@ -43,6 +43,11 @@ pub spec fn Vocabulary.lacks(self, word: Word) -> Bool {
 
 pub spec fn is_at(keyword: Keyword, keys: [Text]) -> Bool { keys_in(keyword.path) == keys }
 
+// The path is the keyword's, or goes on below it.
+pub spec fn runs_through(path: [Word], keyword: Keyword) -> Bool {
+  keyword.path.size <= path.size and is_at(keyword, keys_in(path)[..keyword.path.size])
+}
+
 pub spec fn was_at(keyword: Keyword, keys: [Text]) -> Bool {
   keyword.former_paths.any(former => keys_in(former) == keys)
 }
@@ -135,10 +140,21 @@ pub fn Vocabulary.fits(self, word: Word) -> List<Id> {
 
 // Returns the keywords that a path runs through as it stands, from the top down.
 pub fn Vocabulary.lineage(self, path: [Word]) -> List<Id> {
+  claim every id: Id {
+    result.has(id) == (id < @keywords.size and runs_through(path, @keywords[id]))
+  }
+
   keys = words.keys(path)
   var ids = List<Id>()
-  for size in 1..=path.size {
-    if @by_path.get(keys[..size]) is some(id) { ids.push(id) }
+  for done in 0..path.size {
+    invariant every id: Id {
+      ids.has(id)
+        == (id < @keywords.size
+          and @keywords[id].path.size <= done
+          and runs_through(path, @keywords[id]))
+    }
+
+    if @by_path.get(keys[..done + 1]) is some(id) { ids.push(id) }
   }
 
   ids
