@@ -1,6 +1,6 @@
 // Decides what one photo's keywords become.
 import ./outline { Keyword }
-import ./vocabulary { Id, Vocabulary, runs_through }
+import ./vocabulary { Id, Vocabulary, goes_by, runs_through }
 import ./words { Word }
 
 pub type Doubt = ambiguous_word | ambiguous_path | stray_path
@@ -64,6 +64,39 @@ spec fn becomes(vocabulary: Vocabulary, path: [Word], new: [Word]) -> Bool {
   }
 }
 
+// A flat word that no path accounts for, before or after the update, and that fits two keywords.
+spec fn is_in_doubt(
+  vocabulary: Vocabulary,
+  paths: [List<Word>],
+  new_paths: [List<Word>],
+  word: Word,
+) -> Bool {
+  not is_on(paths, word.key)
+    and not is_needed(vocabulary, new_paths, word.key)
+    and is_ambiguous(vocabulary, word)
+}
+
+spec fn is_ambiguous(vocabulary: Vocabulary, word: Word) -> Bool {
+  not vocabulary.lacks(word) and not has_one_meaning(vocabulary, word)
+}
+
+// The question names the word, and offers every keyword that goes by it.
+spec fn asks_about_word(vocabulary: Vocabulary, question: Question, word: Word) -> Bool {
+  question.doubt is :ambiguous_word and question.text == word.text and every id: Id {
+    question.candidates.has(id)
+      == (id < vocabulary.keywords.size and goes_by(vocabulary.keywords[id], word.key))
+  }
+}
+
+// A path that has some of the vocabulary's words, but that doesn't lead to just one keyword.
+spec fn is_doubtful(vocabulary: Vocabulary, path: [Word]) -> Bool {
+  leads_nowhere(vocabulary, path) and path.any(word => not vocabulary.lacks(word))
+}
+
+spec fn asks_about_path(question: Question, path: [Word]) -> Bool {
+  question.doubt is not :ambiguous_word and question.text == path.map(word => word.text).join("|")
+}
+
 // One of the flat words can mean nothing but the keyword that has this path.
 spec fn is_certain(vocabulary: Vocabulary, flat: [Word], path: [Word]) -> Bool {
   any id, keyword in vocabulary.keywords {
@@ -104,6 +137,27 @@ pub fn Plan.new(vocabulary: Vocabulary, paths: [List<Word>], flat: [Word]) -> Pl
 
   claim every _, name in result.names { is_name_on(vocabulary, result.paths, name) }
 
+  // The photographer is asked about each doubtful word and path, and about nothing else.
+  claim every word in flat {
+    if is_in_doubt(vocabulary, paths, result.paths, word) {
+      result.questions.any(question => asks_about_word(vocabulary, question, word))
+    }
+  }
+
+  claim every path in paths {
+    if is_doubtful(vocabulary, path) {
+      result.questions.any(question => asks_about_path(question, path))
+    }
+  }
+
+  claim every question in result.questions {
+    paths.any(path => is_doubtful(vocabulary, path) and asks_about_path(question, path))
+      or flat.any(
+        word => is_in_doubt(vocabulary, paths, result.paths, word)
+          and asks_about_word(vocabulary, question, word)
+      )
+  }
+
   moved = paths.map(path => move_path(vocabulary, path))
   old_keys = keys_on(paths)
 
@@ -123,20 +177,16 @@ pub fn Plan.new(vocabulary: Vocabulary, paths: [List<Word>], flat: [Word]) -> Pl
   }
 
   needed = keys_explained_by(vocabulary, new_paths)
-  var plan = Plan {
-    paths: new_paths,
-    questions: [],
-    unknown: [],
+  var review = Review {}
+  review.add_paths(vocabulary, paths)
+  review.add_words(vocabulary, bare.filter(word => not needed.has(word.key)))
+  Plan {
     obsolete: obsolete_keys(vocabulary, flat, old_keys, needed),
     names: names_on(vocabulary, new_paths),
+    paths: new_paths,
+    questions: take review.questions,
+    unknown: take review.unknown,
   }
-
-  for path in Set.of(paths) { plan.review_path(vocabulary, path) }
-  for word in Set.of(bare) {
-    if not needed.has(word.key) { plan.review_word(vocabulary, word) }
-  }
-
-  plan
 }
 
 // Returns what one of the photo's flat lists becomes. New words go at the end.
@@ -196,6 +246,11 @@ pub proof fn flat_list_is_in_step(
     if is_on(paths, word.key) or has_one_meaning(vocabulary, word) {
       has_key(new, word.key) == is_needed(vocabulary, plan.paths, word.key)
     }
+  }
+
+  // A bare keyword that fits two branches stays as it is.
+  claim every word in list {
+    if is_in_doubt(vocabulary, paths, plan.paths, word) { new.has(word) }
   }
 
   // A word that the vocabulary doesn't know is only touched if it was on a path that moved.
@@ -390,7 +445,49 @@ fn keys_explained_by(vocabulary: Vocabulary, paths: [List<Word>]) -> Set<Text> {
   keys
 }
 
-fn Plan.review_path(edit self, vocabulary: Vocabulary, path: [Word]) {
+type Review { questions: List<Question> = [], unknown: List<Text> = [] }
+
+fn Review.add_paths(edit self, vocabulary: Vocabulary, paths: [List<Word>]) {
+  claim every question in old @questions { @questions.has(question) }
+  claim every path in paths {
+    if is_doubtful(vocabulary, path) { @questions.any(question => asks_about_path(question, path)) }
+  }
+
+  claim every question in @questions {
+    (old @questions).has(question)
+      or paths.any(path => is_doubtful(vocabulary, path) and asks_about_path(question, path))
+  }
+
+  for path in Set.of(paths) { @add_path(vocabulary, path) }
+}
+
+fn Review.add_words(edit self, vocabulary: Vocabulary, bare: [Word]) {
+  claim every question in old @questions { @questions.has(question) }
+  claim every word in bare {
+    if is_ambiguous(vocabulary, word) {
+      @questions.any(question => asks_about_word(vocabulary, question, word))
+    }
+  }
+
+  claim every question in @questions {
+    (old @questions).has(question)
+      or bare.any(
+        word => is_ambiguous(vocabulary, word) and asks_about_word(vocabulary, question, word)
+      )
+  }
+
+  for word in Set.of(bare) { @add_word(vocabulary, word) }
+}
+
+fn Review.add_path(edit self, vocabulary: Vocabulary, path: [Word]) {
+  claim if is_doubtful(vocabulary, path) {
+    @questions.last() is some(question)
+      and asks_about_path(question, path)
+      and @questions == old @questions + [question]
+  } else {
+    @questions == old @questions
+  }
+
   text = words.path_text(path)
   match vocabulary.place(path) {
     :found(_, []) => {}
@@ -401,7 +498,15 @@ fn Plan.review_path(edit self, vocabulary: Vocabulary, path: [Word]) {
   }
 }
 
-fn Plan.review_word(edit self, vocabulary: Vocabulary, word: Word) {
+fn Review.add_word(edit self, vocabulary: Vocabulary, word: Word) {
+  claim if is_ambiguous(vocabulary, word) {
+    @questions.last() is some(question)
+      and asks_about_word(vocabulary, question, word)
+      and @questions == old @questions + [question]
+  } else {
+    @questions == old @questions
+  }
+
   candidates = vocabulary.fits(word)
   if candidates.is_empty() { @unknown.push(word.text) }
   if candidates.size > 1 {
