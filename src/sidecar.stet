@@ -35,6 +35,12 @@ pub type Sidecar {
   lists: List<KeywordList>,
   pub readonly foreign_lists: List<Text>,
 }
+  claim @lists.all_distinct(list => list.property)
+  claim @lists.is_empty() or (has_list(@lists, :paths) and has_list(@lists, :flat))
+
+spec fn has_list(lists: [KeywordList], property: Property) -> Bool {
+  lists.any(list => list.property == property)
+}
 
 // The output differs from this file only in the places of its keyword lists.
 pub spec fn Sidecar.is_kept_in(self, output: [u8]) -> Bool {
@@ -73,7 +79,11 @@ pub fn parse(text: Str) -> Sidecar {
   }
 
   if last is some(neighbor) {
-    for property in Property.all {
+    for done, property in Property.all {
+      invariant every earlier in Property.all[..done] {
+        earlier.is_optional or has_list(lists, earlier)
+      }
+
       if property.is_optional or lists.any(list => list.property == property) { continue }
       lists.push(missing_list(document, neighbor, property))
     }
@@ -82,7 +92,14 @@ pub fn parse(text: Str) -> Sidecar {
   Sidecar { text, lists, foreign_lists }
 }
 
-pub fn Sidecar.keywords(self) -> Keywords { Map.of(@lists, list => (list.property, list.items)) }
+pub fn Sidecar.keywords(self) -> Keywords {
+  claim every list in @lists { result.get(list.property) == list.items }
+
+  // So there's somewhere to put both the paths and the flat words of a plan.
+  claim result.is_empty() or (result.has(:paths) and result.has(:flat))
+
+  Map.of(@lists, list => (list.property, list.items))
+}
 
 // Returns the file with new items in its lists. `wanted` has the same properties as `keywords()`.
 pub fn Sidecar.rewritten(self, wanted: Keywords) -> List<u8> {

@@ -7,9 +7,17 @@ pub data Word { text: Text, key: Text }
 
 pub fn Word.new(text: Str) -> Word { Word { text, key: unicode.name_key(text) } }
 
-pub fn split_path(text: Str) -> List<Word> { text.split('|').map(name => Word(name)) }
+pub fn split_path(text: Str) -> List<Word> {
+  claim result.map(word => word.text.bytes) == text.parts('|')
+  claim every word in result { word == Word(word.text) }
+
+  text.split('|').map(name => Word(name))
+}
 
 pub fn path_text(path: [Word]) -> Text { path.map(word => word.text).join("|") }
+
+// A path that stays is written just as it was read.
+pub proof fn path_reads_back(text: Str) { claim path_text(split_path(text)) == text }
 
 pub fn keys(path: [Word]) -> List<Text> {
   claim result == keys_in(path)
