@@ -38,6 +38,8 @@ claim never uses files except [
 ]
 
 fn main() -> u8 {
+  claim every run returned code { result == code }
+
   options = cli.read<Options>("keyword-tree") catch e { return cli.report(e) }
   run(options) catch refusal {
     complain(refusal.message)
@@ -51,14 +53,37 @@ fn run(options: Options) -> u8 {
   // A preview writes nothing.
   claim if not options.apply { file_changes.Snapshot.replace_if_unchanged never called }
 
+  // The exit code says when something needs review, unless it says that something failed.
+  claim if succeeds and result != 3 {
+    update_file never failed and result == if was_asked() { 1 } else { 0 }
+  }
+
+  claim if succeeds and result == 3 { complain called }
+
+  // The report that's printed has every question of every sidecar.
+  claim if succeeds {
+    last Report.lines(summary, _) returned lines
+      and print_lines(lines) called
+      and has_every_question(summary)
+  }
+
   tree = read_vocabulary(options.vocabulary.path())
-  var summary = Report(is_preview: not options.apply)
-  sidecars = find_sidecars(options.paths, error => {
+  var summary = Report(is_preview: not options.apply), unreadable = List<io.Error>()
+  sidecars = find_sidecars(options.paths, error => unreadable.push(error))
+  for error in unreadable {
+    invariant not summary.has_questions()
+    invariant if summary.has_failures() { complain called }
+
     complain(error.unquoted())
     summary.add_failure()
-  })
+  }
 
   for name, path in sidecars {
+    invariant summary.has_questions() == was_asked()
+    invariant summary.has_failures() or update_file never failed
+    invariant if summary.has_failures() { complain called }
+    invariant has_every_question(summary)
+
     update = update_file(tree, path, options.apply) catch e {
       complain(match e {
         io.Error(error) => error.unquoted()
@@ -77,7 +102,21 @@ fn run(options: Options) -> u8 {
   summary.exit_code()
 }
 
+spec fn was_asked() -> Bool {
+  any update_file returned update { not update.plan.questions.is_empty() }
+}
+
+spec fn has_every_question(summary: Report) -> Bool {
+  every update_file returned update {
+    every question in update.plan.questions {
+      any name: Text { summary.asks(question, name) }
+    }
+  }
+}
+
 fn print_lines(lines: [Text]) {
+  claim io.printed() == lines.flat_map(line => "{line}\n".bytes)
+
   for line in lines { Console.print(line) }
 }
 

@@ -17,10 +17,25 @@ pub type Report {
   // How many sidecars have each keyword that the vocabulary doesn't.
   unknown: Map<Text, Int> = Map(),
 }
+  claim @failed >= 0 and @to_review >= 0 and (@to_review == 0) == @questions.is_empty()
+
+pub spec fn Report.has_failures(self) -> Bool { @failed > 0 }
+
+pub spec fn Report.has_questions(self) -> Bool { not @questions.is_empty() }
+
+pub spec fn Report.asks(self, question: Question, name: Str) -> Bool {
+  @questions.get(question) is some(names) and names.has(name)
+}
 
 pub fn Report.new(is_preview: Bool) -> Report { Report { is_preview } }
 
 pub fn Report.add(edit self, name: Str, update: Update) {
+  // Each of its questions is listed with its name, and no earlier one is dropped.
+  claim every question in update.plan.questions { @asks(question, name) }
+  claim every question: Question, earlier: Text {
+    if (old self).asks(question, earlier) { @asks(question, earlier) }
+  }
+
   @done += 1
   if update.contents is not none { @changed += 1 }
   if not update.plan.questions.is_empty() { @to_review += 1 }
@@ -31,12 +46,22 @@ pub fn Report.add(edit self, name: Str, update: Update) {
 pub fn Report.add_failure(edit self) { @failed += 1 }
 
 pub fn Report.exit_code(self) -> u8 {
+  claim (result == 3) == @has_failures()
+  claim (result == 1) == (@has_questions() and not @has_failures())
+  claim (result == 0) == (not @has_questions() and not @has_failures())
+
   if @failed > 0 { return 3 }
   if @to_review > 0 { 1 } else { 0 }
 }
 
 // Returns the lines that end a run.
 pub fn Report.lines(self, vocabulary: Vocabulary) -> List<Text> {
+  // Each question is there, with the sidecars that raise it.
+  claim every question, names in @questions {
+    result.has(question_line(question, vocabulary))
+      and every name in names { result.has(name_line(name)) }
+  }
+
   var lines = List<Text>()
   if not @unknown.is_empty() { lines.push("Not in the vocabulary, and kept:") }
   for text in @unknown.keys().sorted() {
@@ -44,11 +69,7 @@ pub fn Report.lines(self, vocabulary: Vocabulary) -> List<Text> {
   }
 
   if not @questions.is_empty() { lines.push("To review, and left as it is:") }
-  for question, names in @questions {
-    lines.push("  {shown(wording(question, vocabulary))}")
-    for name in names { lines.push("    {shown(name)}") }
-  }
-
+  lines += @review_lines(vocabulary)
   verb = if @is_preview { "would change" } else { "changed" }
   counts = [(@changed, verb), (@to_review, "to review"), (@failed, "failed")].map(
     ((count, label)) => "{count.with_commas()} {label}"
@@ -58,7 +79,34 @@ pub fn Report.lines(self, vocabulary: Vocabulary) -> List<Text> {
   lines
 }
 
+fn Report.review_lines(self, vocabulary: Vocabulary) -> List<Text> {
+  claim every question, names in @questions {
+    result.has(question_line(question, vocabulary))
+      and every name in names { result.has(name_line(name)) }
+  }
+
+  var lines = List<Text>()
+  for question, names in @questions {
+    invariant every done, its_names in @questions {
+      _rest.has(done)
+        or (lines.has(question_line(done, vocabulary))
+          and every name in its_names { lines.has(name_line(name)) })
+    }
+
+    lines.push(question_line(question, vocabulary))
+    lines += names.map(name => name_line(name))
+  }
+
+  lines
+}
+
 fn sidecars(count: Int) -> Text { count.with_noun("sidecar", "sidecars") }
+
+fn question_line(question: Question, vocabulary: Vocabulary) -> Text {
+  "  {shown(wording(question, vocabulary))}"
+}
+
+fn name_line(name: Str) -> Text { "    {shown(name)}" }
 
 fn wording(question: Question, vocabulary: Vocabulary) -> Text {
   choices = question.candidates
