@@ -53,6 +53,9 @@ fn run(options: Options) -> u8 {
   // A preview writes nothing.
   claim if not options.apply { file_changes.Snapshot.replace_if_unchanged never called }
 
+  // With --apply, each sidecar is saved.
+  claim before update_file(_, _, should_save) { should_save == options.apply }
+
   // The exit code says when something needs review, unless it says that something failed.
   claim if succeeds and result != 3 {
     update_file never failed and result == if was_asked() { 1 } else { 0 }
@@ -173,6 +176,22 @@ fn is_xmp(name: Str) -> Bool { name.lower_ascii().ends_with(".xmp") }
 fn is_hidden(name: Str) -> Bool { name.split('/').any(part => part.starts_with(".")) }
 
 fn update_file(tree: Vocabulary, path: Path, should_save: Bool) -> Update {
+  // The update is this vocabulary's, for what this file holds.
+  claim if succeeds {
+    last file_changes.snapshot(read, _) returned seen
+      and read == path
+      and last Update.new(used, text) returned update
+      and identical(used, tree)
+      and seen.bytes == text.bytes
+      and identical(update, result)
+  }
+
+  // With --apply, a change that's reported has been saved, and to the same file.
+  claim before file_changes.Snapshot.replace_if_unchanged(_, saved, _) { saved == path }
+  claim if succeeds and should_save and result.contents is not none {
+    file_changes.Snapshot.replace_if_unchanged returned _
+  }
+
   seen = file_changes.snapshot(path)
   bytes = seen.bytes else fail io.error(path, :missing)
   update = Update(tree, bytes.utf8() else fail io.error(path, :not_utf8))
