@@ -36,6 +36,7 @@ test "broken XML is refused with its line" {
   expect problem("<a/></a>") == "1: </a> closes nothing"
   expect problem("<a/>\n<a/>") == "2: there's a second root element"
   expect problem("<a>1 < 2</a>") == "1: expected a name after <"
+  expect problem("<a></a x>") == "1: expected `>`"
   expect problem("<a x=1/>") == "1: expected a quoted value"
   expect problem("<a x='1' x='2'/>") == "1: the attribute x is repeated"
   expect problem("<a><!-- </a>") == "1: <!-- is never closed"
