@@ -21,6 +21,10 @@ pub data Element {
   end: Size,
 }
 
+pub fn Element.local_name(self) -> Str {
+  if @name.cut(':') is (_, some(local)) { local } else { @name }
+}
+
 pub type Document { pub readonly text: Str, pub readonly elements: List<Element> }
   claim is_tree(@elements)
   claim every id, element in @elements {
@@ -164,9 +168,11 @@ fn check_declaration(edit scanner: Scanner) {
 
 // Also returns whether the tag closes itself.
 fn read_start_tag(edit scanner: Scanner, parent: Id?) -> (Element, Bool) {
-  proved require is_reading(scanner) and scanner.rest.get(0) == '<'
   claim if succeeds { has_moved_on(old scanner, scanner) }
-  claim if succeeds and result is (element, is_closed) {
+  claim if succeeds
+      and is_reading(old scanner)
+      and (old scanner).rest.get(0) == '<'
+      and result is (element, is_closed) {
     element.parent == parent
       and element.children.is_empty()
       and element.start == (old scanner).offset()
@@ -261,6 +267,10 @@ pub fn Document.namespace(self, id: Id, prefix: Str) -> Str? {
 }
 
 pub fn Document.name(self, id: Id) -> Name {
+  claim if succeeds {
+    id < @elements.size and result.local == @elements[id].local_name()
+  }
+
   written = @elements[id].name
   (prefix, some(local)) = written.cut(':')
     else return Name { namespace: @namespace(id, "") else "", local: written }

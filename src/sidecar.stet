@@ -55,8 +55,39 @@ spec fn Sidecar.are_in_lists(self, edits: [Edit]) -> Bool {
   }
 }
 
+// The list's place is exactly one element that holds only keywords, or for a list that the file
+// lacks, the point just after such an element.
+spec fn is_in_place(document: Document, list: KeywordList) -> Bool {
+  any id, element in document.elements {
+    list.end == element.end
+      and if list.start == list.end {
+        is_a_list(document, id)
+      } else {
+        list.start == element.start and holds_only_keywords(document, id, list.property)
+      }
+  }
+}
+
+spec fn is_a_list(document: Document, id: Int) -> Bool {
+  any property: Property { holds_only_keywords(document, id, property) }
+}
+
+// The element has the property's name, and no element begins inside it but a list's own parts.
+spec fn holds_only_keywords(document: Document, id: Int, property: Property) -> Bool {
+  document.elements.get(id) is some(list)
+    and list.local_name() == property.local
+    and every element in document.elements {
+      if list.start < element.start < list.end { element.local_name() is "Bag" | "Seq" | "li" }
+    }
+}
+
 pub fn parse(text: Str) -> Sidecar {
   claim if succeeds { result.text == text }
+
+  // No editing setting is inside the place of a list.
+  claim if succeeds {
+    every list in result.lists { is_in_place(elements.parse(text), list) }
+  }
 
   document = elements.parse(text)
   var lists = List<KeywordList>(), foreign_lists = List<Text>(), last: Id? = none
@@ -64,8 +95,20 @@ pub fn parse(text: Str) -> Sidecar {
   // Only a description's own properties count. A dc:subject that's any deeper, as in an edit
   // history, describes something else.
   for description in descriptions(document) {
+    invariant every list in lists { is_in_place(document, list) }
+    invariant lists.all_distinct(list => list.property)
+    invariant if last is some(neighbor) { is_a_list(document, neighbor) } else { lists.is_empty() }
+
     refuse_lists_in_attributes(document, description)
     for id in document.elements[description].children {
+      invariant every list in lists { is_in_place(document, list) }
+      invariant lists.all_distinct(list => list.property)
+      invariant if last is some(neighbor) {
+        is_a_list(document, neighbor)
+      } else {
+        lists.is_empty()
+      }
+
       name = document.name(id)
       if foreign_locals.has(name.local) { foreign_lists.push(document.elements[id].name) }
       property = Property.all.first_where(known => known.xml_name() == name) else continue
@@ -80,6 +123,8 @@ pub fn parse(text: Str) -> Sidecar {
 
   if last is some(neighbor) {
     for done, property in Property.all {
+      invariant every list in lists { is_in_place(document, list) }
+      invariant lists.all_distinct(list => list.property)
       invariant every earlier in Property.all[..done] {
         earlier.is_optional or has_list(lists, earlier)
       }
@@ -118,6 +163,10 @@ fn KeywordList.change_to(self, wanted: Keywords) -> Edit? {
 }
 
 fn is_rdf(document: Document, id: Id, local: Str) -> Bool {
+  claim if succeeds and result {
+    id < document.elements.size and document.elements[id].local_name() == local
+  }
+
   document.name(id) == Name { namespace: rdf, local }
 }
 
@@ -156,6 +205,14 @@ fn holds_only_elements(document: Document, id: Id) -> Bool {
 }
 
 fn read_list(document: Document, id: Id, property: Property) -> KeywordList {
+  require id < document.elements.size and document.elements[id].local_name() == property.local
+  claim if succeeds {
+    result.property == property
+      and result.start == document.elements[id].start
+      and result.end == document.elements[id].end
+      and holds_only_keywords(document, id, property)
+  }
+
   containers = document.elements[id].children
   items = containers.flat_map(container => document.elements[container].children)
   is_plain = holds_only_elements(document, id)
@@ -163,6 +220,23 @@ fn read_list(document: Document, id: Id, property: Property) -> KeywordList {
     and containers.all(container => is_container(document, container))
     and items.all(item => is_item(document, item))
   if not is_plain { fail not_a_list(document, id, property) }
+  prove every container in containers { document.elements[container].local_name() is "Bag" | "Seq" }
+  prove every item in items {
+    document.elements[item].local_name() == "li" and document.elements[item].children.is_empty()
+  }
+
+  prove every container in containers {
+    every item in document.elements[container].children { items.has(item) }
+  }
+
+  prove every inner, element in document.elements {
+    if document.elements[id].start < element.start < document.elements[id].end {
+      containers.has(inner) or items.has(inner)
+    }
+  } by {
+    is_a_part(document, id, items, inner)
+  }
+
   KeywordList {
     property,
     items: items.map(item => document.own_text(item)),
@@ -176,7 +250,31 @@ fn read_list(document: Document, id: Id, property: Property) -> KeywordList {
   }
 }
 
+// If the grandchildren of an element have no children, nothing else begins inside it.
+proof fn is_a_part(document: Document, id: Id, items: [Id], inner: Id) {
+  require id < document.elements.size and inner < document.elements.size
+  require document.elements[id].start < document.elements[inner].start < document.elements[id].end
+  require every container in document.elements[id].children {
+    container < document.elements.size
+      and every item in document.elements[container].children { items.has(item) }
+  }
+
+  require every item in items {
+    item < document.elements.size and document.elements[item].children.is_empty()
+  }
+
+  claim document.elements[id].children.has(inner) or items.has(inner)
+  decreases inner
+
+  if document.elements[inner].parent is some(parent) and parent != id {
+    is_a_part(document, id, items, parent)
+  }
+}
+
 fn missing_list(document: Document, neighbor: Id, property: Property) -> KeywordList {
+  claim result.property == property
+  claim if is_a_list(document, neighbor) { is_in_place(document, result) }
+
   at = document.elements[neighbor].end
   new_layout = fresh_layout(document, neighbor, property).after(document, neighbor)
   KeywordList { property, items: [], start: at, end: at, layout: new_layout }
