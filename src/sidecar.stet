@@ -42,7 +42,8 @@ spec fn has_list(lists: [KeywordList], property: Property) -> Bool {
   lists.any(list => list.property == property)
 }
 
-// The output differs from this file only in the places of its keyword lists.
+// The output differs from this file only in the places of its keyword lists, and what's put in each
+// is that list and nothing else.
 pub spec fn Sidecar.is_kept_in(self, output: [u8]) -> Bool {
   any edits: List<Edit> {
     @are_in_lists(edits) and splice.keeps_the_rest(@text.bytes, edits, output)
@@ -51,8 +52,12 @@ pub spec fn Sidecar.is_kept_in(self, output: [u8]) -> Bool {
 
 spec fn Sidecar.are_in_lists(self, edits: [Edit]) -> Bool {
   every change in edits {
-    any list in @lists { change.start == list.start and change.end == list.end }
+    any list in @lists { list.is_replaced_by(change) }
   }
+}
+
+spec fn KeywordList.is_replaced_by(self, change: Edit) -> Bool {
+  change.start == @start and change.end == @end and is_just_a_list(change.replacement, @property)
 }
 
 // The list's place is exactly one element that holds only keywords, or for a list that the file
@@ -155,11 +160,24 @@ pub fn Sidecar.rewritten(self, wanted: Keywords) -> List<u8> {
 }
 
 fn KeywordList.change_to(self, wanted: Keywords) -> Edit? {
-  claim if result is some(change) { change.start == @start and change.end == @end }
+  claim if result is some(change) { @is_replaced_by(change) }
 
   items = wanted.get(@property) else panic("every list is wanted")
   if items == @items { return none }
-  Edit { start: @start, end: @end, replacement: @layout.write(items).into_bytes() }
+  replacement = @layout.write(items).into_bytes()
+  if not is_just_a_list(replacement, @property) { panic("a new list brings nothing else with it") }
+  Edit { start: @start, end: @end, replacement }
+}
+
+// Reading the new file's keywords back wouldn't notice another property beside a list.
+fn is_just_a_list(markup: [u8], property: Property) -> Bool {
+  text = markup.utf8() else return false
+  document = elements.parse(text) catch _ { return false }
+  list = document.elements[0]
+  markup[..list.start].trim().is_empty()
+    and list.end == markup.size
+    and list.local_name() == property.local
+    and document.elements[1..].all(part => part.local_name() is "Bag" | "Seq" | "li")
 }
 
 fn is_rdf(document: Document, id: Id, local: Str) -> Bool {

@@ -89,3 +89,13 @@ test "whatever is written reads back the same" (paths: List<Text>, flat: List<Te
     expect parse(rewrite(before, paths, flat)).keywords() == keywords(paths, flat)
   }
 }
+
+test "only a list by itself may be written in a list's place" {
+  list = bag("dc:subject", ["A"])
+  expect is_just_a_list(list, :flat)
+  expect not is_just_a_list(list, :paths)
+  extra = each("<crs:Tint>5</crs:Tint>", "<crs:Tint/>", "</rdf:Description>", "<!-- a -->", "5")
+  expect not is_just_a_list(list + extra, :flat)
+  expect not is_just_a_list(extra + list, :flat)
+  expect not is_just_a_list(list.replace("</rdf:Bag>", "</rdf:Bag><crs:Tint/>"), :flat)
+}
