@@ -1,4 +1,6 @@
 // Decides what one photo's keywords become.
+part plan/terms, plan/lemmas
+
 import ./outline { Keyword }
 import ./vocabulary { Id, Vocabulary, goes_by, runs_through }
 import ./words { Word }
@@ -20,89 +22,6 @@ pub type Plan {
 }
   claim every key in @obsolete { not is_on(@paths, key) }
   claim every key, name in @names { name.key == key and is_on(@paths, key) }
-
-spec fn is_on(paths: [List<Word>], key: Str) -> Bool { paths.any(path => has_key(path, key)) }
-
-spec fn has_key(list: [Word], key: Str) -> Bool { list.any(word => word.key == key) }
-
-spec fn is_tagged(paths: [List<Word>], keyword: Keyword) -> Bool {
-  paths.any(path => runs_through(path, keyword))
-}
-
-// The word is on one of the paths, or is a synonym of a keyword that is.
-spec fn is_needed(vocabulary: Vocabulary, paths: [List<Word>], key: Str) -> Bool {
-  is_on(paths, key)
-    or vocabulary.keywords.any(
-      keyword => is_tagged(paths, keyword) and has_key(keyword.synonyms, key)
-    )
-}
-
-// The word is the name of a keyword on one of the paths, and that isn't a heading.
-spec fn is_name_on(vocabulary: Vocabulary, paths: [List<Word>], word: Word) -> Bool {
-  vocabulary.keywords.any(
-    keyword => is_tagged(paths, keyword) and not keyword.is_heading and keyword.path.last() == word
-  )
-}
-
-spec fn has_one_meaning(vocabulary: Vocabulary, word: Word) -> Bool {
-  any id in 0..vocabulary.keywords.size { vocabulary.is_only_meaning(word, id) }
-}
-
-spec fn leads_nowhere(vocabulary: Vocabulary, path: [Word]) -> Bool {
-  every known in 1..=path.size {
-    every id in 0..vocabulary.keywords.size { not vocabulary.leads_to(path, known, id) }
-  }
-}
-
-// A path goes where the vocabulary leads it, with the words below that keyword. Or else it stays.
-spec fn becomes(vocabulary: Vocabulary, path: [Word], new: [Word]) -> Bool {
-  if leads_nowhere(vocabulary, path) { return new == path }
-  any known in 1..=path.size {
-    any id, keyword in vocabulary.keywords {
-      vocabulary.leads_to(path, known, id) and new == keyword.path + path[known..]
-    }
-  }
-}
-
-// A flat word that no path accounts for, before or after the update, and that fits two keywords.
-spec fn is_in_doubt(
-  vocabulary: Vocabulary,
-  paths: [List<Word>],
-  new_paths: [List<Word>],
-  word: Word,
-) -> Bool {
-  not is_on(paths, word.key)
-    and not is_needed(vocabulary, new_paths, word.key)
-    and is_ambiguous(vocabulary, word)
-}
-
-spec fn is_ambiguous(vocabulary: Vocabulary, word: Word) -> Bool {
-  not vocabulary.lacks(word) and not has_one_meaning(vocabulary, word)
-}
-
-// The question names the word, and offers every keyword that goes by it.
-spec fn asks_about_word(vocabulary: Vocabulary, question: Question, word: Word) -> Bool {
-  question.doubt is :ambiguous_word and question.text == word.text and every id: Id {
-    question.candidates.has(id)
-      == (id < vocabulary.keywords.size and goes_by(vocabulary.keywords[id], word.key))
-  }
-}
-
-// A path that has some of the vocabulary's words, but that doesn't lead to just one keyword.
-spec fn is_doubtful(vocabulary: Vocabulary, path: [Word]) -> Bool {
-  leads_nowhere(vocabulary, path) and path.any(word => not vocabulary.lacks(word))
-}
-
-spec fn asks_about_path(question: Question, path: [Word]) -> Bool {
-  question.doubt is not :ambiguous_word and question.text == path.map(word => word.text).join("|")
-}
-
-// One of the flat words can mean nothing but the keyword that has this path.
-spec fn is_certain(vocabulary: Vocabulary, flat: [Word], path: [Word]) -> Bool {
-  any id, keyword in vocabulary.keywords {
-    keyword.path == path and flat.any(word => vocabulary.is_only_meaning(word, id))
-  }
-}
 
 // `flat` is the words of all the photo's flat lists.
 pub fn Plan.new(vocabulary: Vocabulary, paths: [List<Word>], flat: [Word]) -> Plan {
@@ -218,49 +137,6 @@ pub fn Plan.flat_list(self, list: [Word]) -> List<Word> {
   Set.of(kept + @names.values()).keys()
 }
 
-// What the photographer can rely on in each of a photo's flat lists.
-pub proof fn flat_list_is_in_step(
-  vocabulary: Vocabulary,
-  paths: [List<Word>],
-  flat: [Word],
-  list: [Word],
-) {
-  require every word in list { flat.has(word) }
-  require Plan(vocabulary, paths, flat) returns _
-  require Plan(vocabulary, paths, flat).flat_list(list) returns _
-
-  spec plan = Plan(vocabulary, paths, flat)
-  spec new = plan.flat_list(list)
-
-  // It has each keyword on the photo's paths, apart from headings, and gains no other word.
-  claim every keyword in vocabulary.keywords {
-    if is_tagged(plan.paths, keyword) and not keyword.is_heading {
-      has_key(new, keyword.name().key)
-    }
-  }
-
-  claim every word in new { list.has(word) or is_name_on(vocabulary, plan.paths, word) }
-
-  // An old parent goes if, and only if, no remaining path needs it. So does a former name.
-  claim every word in list {
-    if is_on(paths, word.key) or has_one_meaning(vocabulary, word) {
-      has_key(new, word.key) == is_needed(vocabulary, plan.paths, word.key)
-    }
-  }
-
-  // A bare keyword that fits two branches stays as it is.
-  claim every word in list {
-    if is_in_doubt(vocabulary, paths, plan.paths, word) { new.has(word) }
-  }
-
-  // A word that the vocabulary doesn't know is only touched if it was on a path that moved.
-  claim every word in list {
-    if vocabulary.lacks(word) and not new.has(word) {
-      paths.any(path => has_key(path, word.key) and not plan.paths.has(path))
-    }
-  }
-}
-
 fn Plan.respelled(self, word: Word) -> Word {
   claim result.key == word.key
 
@@ -316,18 +192,6 @@ fn without_repeats(list: [List<Word>]) -> List<List<Word>> {
   Set.of(list).keys()
 }
 
-spec fn is_above(keyword: Keyword, other: Keyword) -> Bool {
-  keyword.path.size < other.path.size and runs_through(other.path, keyword)
-}
-
-spec fn is_implied(vocabulary: Vocabulary, moved: [List<Word>], assigned: [Id], id: Id) -> Bool {
-  vocabulary.keywords.get(id) is some(keyword)
-    and (is_tagged(moved, keyword)
-      or assigned.any(
-        other => vocabulary.keywords.get(other) is some(below) and is_above(keyword, below)
-      ))
-}
-
 fn implied_keywords(vocabulary: Vocabulary, moved: [List<Word>], assigned: [Id]) -> Set<Id> {
   claim every id: Id {
     result.has(id) == is_implied(vocabulary, moved, assigned, id)
@@ -344,49 +208,6 @@ fn implied_keywords(vocabulary: Vocabulary, moved: [List<Word>], assigned: [Id])
   }
 
   implied
-}
-
-// A keyword that gets no path because one below it does is still on a path in the end.
-proof fn the_deepest_is_added(
-  vocabulary: Vocabulary,
-  moved: [List<Word>],
-  assigned: [Id],
-  paths: [List<Word>],
-  id: Id,
-) {
-  require assigned.has(id)
-  require every path in moved { paths.has(path) }
-  require every other in assigned {
-    other < vocabulary.keywords.size
-      and (is_implied(vocabulary, moved, assigned, other)
-        or paths.has(vocabulary.keywords[other].path))
-  }
-
-  claim is_tagged(paths, vocabulary.keywords[id])
-  decreases assigned.count(
-    other => vocabulary.keywords[other].path.size > vocabulary.keywords[id].path.size
-  )
-
-  if assigned.first_where(other => is_above(vocabulary.keywords[id], vocabulary.keywords[other]))
-      is some(below) {
-    the_deepest_is_added(vocabulary, moved, assigned, paths, below)
-  }
-}
-
-// More paths need more words.
-proof fn needs_grow(vocabulary: Vocabulary, some_paths: [List<Word>], paths: [List<Word>]) {
-  require every path in some_paths { paths.has(path) }
-  claim every keyword in vocabulary.keywords {
-    if is_tagged(some_paths, keyword) { is_tagged(paths, keyword) }
-  }
-
-  claim every key: Text {
-    if is_on(some_paths, key) { is_on(paths, key) }
-  }
-
-  claim every key: Text {
-    if is_needed(vocabulary, some_paths, key) { is_needed(vocabulary, paths, key) }
-  }
 }
 
 fn obsolete_keys(

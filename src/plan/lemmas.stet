@@ -1,0 +1,88 @@
+// Rules about a plan that take more than one call to state, and the steps of its proofs.
+part of plan
+
+// What the photographer can rely on in each of a photo's flat lists.
+pub proof fn flat_list_is_in_step(
+  vocabulary: Vocabulary,
+  paths: [List<Word>],
+  flat: [Word],
+  list: [Word],
+) {
+  require every word in list { flat.has(word) }
+  require Plan(vocabulary, paths, flat) returns _
+  require Plan(vocabulary, paths, flat).flat_list(list) returns _
+
+  spec plan = Plan(vocabulary, paths, flat)
+  spec new = plan.flat_list(list)
+
+  // It has each keyword on the photo's paths, apart from headings, and gains no other word.
+  claim every keyword in vocabulary.keywords {
+    if is_tagged(plan.paths, keyword) and not keyword.is_heading {
+      has_key(new, keyword.name().key)
+    }
+  }
+
+  claim every word in new { list.has(word) or is_name_on(vocabulary, plan.paths, word) }
+
+  // An old parent goes if, and only if, no remaining path needs it. So does a former name.
+  claim every word in list {
+    if is_on(paths, word.key) or has_one_meaning(vocabulary, word) {
+      has_key(new, word.key) == is_needed(vocabulary, plan.paths, word.key)
+    }
+  }
+
+  // A bare keyword that fits two branches stays as it is.
+  claim every word in list {
+    if is_in_doubt(vocabulary, paths, plan.paths, word) { new.has(word) }
+  }
+
+  // A word that the vocabulary doesn't know is only touched if it was on a path that moved.
+  claim every word in list {
+    if vocabulary.lacks(word) and not new.has(word) {
+      paths.any(path => has_key(path, word.key) and not plan.paths.has(path))
+    }
+  }
+}
+
+// A keyword that gets no path because one below it does is still on a path in the end.
+proof fn the_deepest_is_added(
+  vocabulary: Vocabulary,
+  moved: [List<Word>],
+  assigned: [Id],
+  paths: [List<Word>],
+  id: Id,
+) {
+  require assigned.has(id)
+  require every path in moved { paths.has(path) }
+  require every other in assigned {
+    other < vocabulary.keywords.size
+      and (is_implied(vocabulary, moved, assigned, other)
+        or paths.has(vocabulary.keywords[other].path))
+  }
+
+  claim is_tagged(paths, vocabulary.keywords[id])
+  decreases assigned.count(
+    other => vocabulary.keywords[other].path.size > vocabulary.keywords[id].path.size
+  )
+
+  if assigned.first_where(other => is_above(vocabulary.keywords[id], vocabulary.keywords[other]))
+      is some(below) {
+    the_deepest_is_added(vocabulary, moved, assigned, paths, below)
+  }
+}
+
+// More paths need more words.
+proof fn needs_grow(vocabulary: Vocabulary, some_paths: [List<Word>], paths: [List<Word>]) {
+  require every path in some_paths { paths.has(path) }
+  claim every keyword in vocabulary.keywords {
+    if is_tagged(some_paths, keyword) { is_tagged(paths, keyword) }
+  }
+
+  claim every key: Text {
+    if is_on(some_paths, key) { is_on(paths, key) }
+  }
+
+  claim every key: Text {
+    if is_needed(vocabulary, some_paths, key) { is_needed(vocabulary, paths, key) }
+  }
+}

@@ -1,0 +1,97 @@
+// The terms in which a plan's claims are stated. None of them calls the code that it judges.
+part of plan
+
+spec fn is_on(paths: [List<Word>], key: Str) -> Bool { paths.any(path => has_key(path, key)) }
+
+spec fn has_key(list: [Word], key: Str) -> Bool { list.any(word => word.key == key) }
+
+spec fn is_tagged(paths: [List<Word>], keyword: Keyword) -> Bool {
+  paths.any(path => runs_through(path, keyword))
+}
+
+// The word is on one of the paths, or is a synonym of a keyword that is.
+spec fn is_needed(vocabulary: Vocabulary, paths: [List<Word>], key: Str) -> Bool {
+  is_on(paths, key)
+    or vocabulary.keywords.any(
+      keyword => is_tagged(paths, keyword) and has_key(keyword.synonyms, key)
+    )
+}
+
+// The word is the name of a keyword on one of the paths, and that isn't a heading.
+spec fn is_name_on(vocabulary: Vocabulary, paths: [List<Word>], word: Word) -> Bool {
+  vocabulary.keywords.any(
+    keyword => is_tagged(paths, keyword) and not keyword.is_heading and keyword.path.last() == word
+  )
+}
+
+spec fn has_one_meaning(vocabulary: Vocabulary, word: Word) -> Bool {
+  any id in 0..vocabulary.keywords.size { vocabulary.is_only_meaning(word, id) }
+}
+
+spec fn leads_nowhere(vocabulary: Vocabulary, path: [Word]) -> Bool {
+  every known in 1..=path.size {
+    every id in 0..vocabulary.keywords.size { not vocabulary.leads_to(path, known, id) }
+  }
+}
+
+// A path goes where the vocabulary leads it, with the words below that keyword. Or else it stays.
+spec fn becomes(vocabulary: Vocabulary, path: [Word], new: [Word]) -> Bool {
+  if leads_nowhere(vocabulary, path) { return new == path }
+  any known in 1..=path.size {
+    any id, keyword in vocabulary.keywords {
+      vocabulary.leads_to(path, known, id) and new == keyword.path + path[known..]
+    }
+  }
+}
+
+// A flat word that no path accounts for, before or after the update, and that fits two keywords.
+spec fn is_in_doubt(
+  vocabulary: Vocabulary,
+  paths: [List<Word>],
+  new_paths: [List<Word>],
+  word: Word,
+) -> Bool {
+  not is_on(paths, word.key)
+    and not is_needed(vocabulary, new_paths, word.key)
+    and is_ambiguous(vocabulary, word)
+}
+
+spec fn is_ambiguous(vocabulary: Vocabulary, word: Word) -> Bool {
+  not vocabulary.lacks(word) and not has_one_meaning(vocabulary, word)
+}
+
+// The question names the word, and offers every keyword that goes by it.
+spec fn asks_about_word(vocabulary: Vocabulary, question: Question, word: Word) -> Bool {
+  question.doubt is :ambiguous_word and question.text == word.text and every id: Id {
+    question.candidates.has(id)
+      == (id < vocabulary.keywords.size and goes_by(vocabulary.keywords[id], word.key))
+  }
+}
+
+// A path that has some of the vocabulary's words, but that doesn't lead to just one keyword.
+spec fn is_doubtful(vocabulary: Vocabulary, path: [Word]) -> Bool {
+  leads_nowhere(vocabulary, path) and path.any(word => not vocabulary.lacks(word))
+}
+
+spec fn asks_about_path(question: Question, path: [Word]) -> Bool {
+  question.doubt is not :ambiguous_word and question.text == path.map(word => word.text).join("|")
+}
+
+// One of the flat words can mean nothing but the keyword that has this path.
+spec fn is_certain(vocabulary: Vocabulary, flat: [Word], path: [Word]) -> Bool {
+  any id, keyword in vocabulary.keywords {
+    keyword.path == path and flat.any(word => vocabulary.is_only_meaning(word, id))
+  }
+}
+
+spec fn is_above(keyword: Keyword, other: Keyword) -> Bool {
+  keyword.path.size < other.path.size and runs_through(other.path, keyword)
+}
+
+spec fn is_implied(vocabulary: Vocabulary, moved: [List<Word>], assigned: [Id], id: Id) -> Bool {
+  vocabulary.keywords.get(id) is some(keyword)
+    and (is_tagged(moved, keyword)
+      or assigned.any(
+        other => vocabulary.keywords.get(other) is some(below) and is_above(keyword, below)
+      ))
+}
