@@ -31,6 +31,11 @@ pub fn Plan.new(vocabulary: Vocabulary, paths: [List<Word>], flat: [Word]) -> Pl
     paths.any(path => becomes(vocabulary, path, new)) or is_certain(vocabulary, flat, new)
   }
 
+  claim if is_settled(vocabulary, paths, flat) {
+    (every path in paths { result.paths.has(path) })
+      and every new in result.paths { paths.has(new) }
+  }
+
   // A bare keyword that has just one meaning is given it.
   claim every word in flat {
     every id, keyword in vocabulary.keywords {
@@ -80,9 +85,15 @@ pub fn Plan.new(vocabulary: Vocabulary, paths: [List<Word>], flat: [Word]) -> Pl
   moved = paths.map(path => move_path(vocabulary, path))
   old_keys = keys_on(paths)
 
+  prove if is_settled(vocabulary, paths, flat) { moved == paths }
+
   // A flat word is bare unless it's there because of a path.
   explained = keys_explained_by(vocabulary, moved)
   bare = flat.filter(word => not old_keys.has(word.key) and not explained.has(word.key))
+  prove if is_settled(vocabulary, paths, flat) {
+    every word in bare { not has_one_meaning(vocabulary, word) }
+  }
+
   new_paths = with_paths_for_bare(vocabulary, bare, moved)
   proof needs_grow(vocabulary, moved, new_paths)
   prove every word in flat {
@@ -145,6 +156,7 @@ fn Plan.respelled(self, word: Word) -> Word {
 
 fn move_path(vocabulary: Vocabulary, path: [Word]) -> List<Word> {
   claim becomes(vocabulary, path, result)
+  claim if becomes(vocabulary, path, path) { result == path }
 
   :found(id, rest) = vocabulary.place(path) else return path
   vocabulary.keywords[id].path + rest

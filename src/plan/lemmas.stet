@@ -31,6 +31,10 @@ pub proof fn flat_list_is_in_step(
     }
   }
 
+  claim every word in new {
+    if has_one_meaning(vocabulary, word) { is_needed(vocabulary, plan.paths, word.key) }
+  }
+
   // A bare keyword that fits two branches stays as it is.
   claim every word in list {
     if is_in_doubt(vocabulary, paths, plan.paths, word) { new.has(word) }
@@ -42,6 +46,87 @@ pub proof fn flat_list_is_in_step(
       paths.any(path => has_key(path, word.key) and not plan.paths.has(path))
     }
   }
+}
+
+// Planning again from the updated lists adds and removes no path and no word. A photo has up to two
+// flat lists.
+pub proof fn second_plan_changes_nothing(
+  vocabulary: Vocabulary,
+  paths: [List<Word>],
+  flat: [Word],
+  list: [Word],
+  other_list: [Word],
+  new_flat: [Word],
+) {
+  require every word in list { flat.has(word) }
+  require every word in other_list { flat.has(word) }
+  require Plan(vocabulary, paths, flat) returns _
+
+  spec first = Plan(vocabulary, paths, flat)
+
+  require first.flat_list(list) returns _, first.flat_list(other_list) returns _
+
+  spec once = first.flat_list(list)
+
+  require every word in once { new_flat.has(word) }
+  require every word in new_flat { once.has(word) or first.flat_list(other_list).has(word) }
+  require Plan(vocabulary, first.paths, new_flat) returns _
+
+  spec second = Plan(vocabulary, first.paths, new_flat)
+
+  require second.flat_list(once) returns _
+
+  spec twice = second.flat_list(once)
+  claim every path in first.paths { second.paths.has(path) }
+  claim every path in second.paths { first.paths.has(path) }
+  claim every word in once { has_key(twice, word.key) }
+  claim every word in twice { has_key(once, word.key) }
+
+  prove every new in first.paths { becomes(vocabulary, new, new) } by {
+    if paths.first_where(path => becomes(vocabulary, path, new)) is some(path) {
+      moved_path_stays(vocabulary, path, new)
+    } else {
+      prove every id, keyword in vocabulary.keywords {
+        if keyword.path == new { becomes(vocabulary, new, new) }
+      } by {
+        current_path_stays(vocabulary, id, [])
+      }
+    }
+  }
+
+  flat_list_is_in_step(vocabulary, paths, flat, list)
+  flat_list_is_in_step(vocabulary, paths, flat, other_list)
+  prove is_settled(vocabulary, first.paths, new_flat)
+  needs_grow(vocabulary, first.paths, second.paths)
+  needs_grow(vocabulary, second.paths, first.paths)
+  flat_list_is_in_step(vocabulary, first.paths, new_flat, once)
+}
+
+proof fn moved_path_stays(vocabulary: Vocabulary, path: [Word], new: [Word]) {
+  require becomes(vocabulary, path, new)
+  claim becomes(vocabulary, new, new)
+
+  prove every known in 1..=path.size {
+    every id, keyword in vocabulary.keywords {
+      if vocabulary.leads_to(path, known, id) and new == keyword.path + path[known..] {
+        becomes(vocabulary, new, new)
+      }
+    }
+  } by {
+    current_path_stays(vocabulary, id, path[known..])
+  }
+}
+
+proof fn current_path_stays(vocabulary: Vocabulary, id: Id, rest: [Word]) {
+  require id < vocabulary.keywords.size
+  require every word in rest { vocabulary.lacks(word) }
+
+  spec known = vocabulary.keywords[id].path.size
+  spec path = vocabulary.keywords[id].path + rest
+  claim becomes(vocabulary, path, path)
+
+  prove words.keys_in(path)[..known] == words.keys_in(vocabulary.keywords[id].path)
+  prove vocabulary.leads_to(path, known, id)
 }
 
 // A keyword that gets no path because one below it does is still on a path in the end.

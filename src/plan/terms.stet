@@ -95,3 +95,10 @@ spec fn is_implied(vocabulary: Vocabulary, moved: [List<Word>], assigned: [Id], 
         other => vocabulary.keywords.get(other) is some(below) and is_above(keyword, below)
       ))
 }
+
+// No path has anywhere else to go, and no flat word is waiting for a path.
+spec fn is_settled(vocabulary: Vocabulary, paths: [List<Word>], flat: [Word]) -> Bool {
+  (every path in paths { becomes(vocabulary, path, path) }) and every word in flat {
+    if has_one_meaning(vocabulary, word) { is_needed(vocabulary, paths, word.key) }
+  }
+}
