@@ -25,6 +25,10 @@ test "text is decoded" {
     == "<&éé<&amp;\n"
 }
 
+test "quotes are decoded, and so is a lone CR" {
+  expect parse("<a>&quot;&apos;&gt;\r&#13;</a>").own_text(0) == "\"'>\n\r"
+}
+
 test "escaped text reads back the same" (text: Text) {
   if text.chars.all(can_hold) { expect parse("<a>{escape(text)}</a>").own_text(0) == text }
 }

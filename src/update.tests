@@ -1,4 +1,5 @@
-import ./samples { photo, studio }
+import ./layout
+import ./samples { bag, photo, studio, xmp }
 
 // One keyword of a generated reorganization. A parent is an earlier keyword, or the top level.
 type Node { old_parent: u8, new_parent: u8?, is_renamed: Bool, is_on_photo: Bool }
@@ -73,4 +74,78 @@ test "a damaged sidecar is refused, or else updated once and for all" (position:
   update = Update(tree, text) catch _ { return }
   contents = update.contents else return
   expect Update(tree, contents.utf8() else panic("the result is UTF-8")).contents is none
+}
+
+const next_description = """
+  </rdf:Description><rdf:Description xmlns:dc="http://purl.org/dc/elements/1.1/"
+  xmlns:lr="http://ns.adobe.com/lightroom/1.0/" xmlns:crs="settings" crs:Exposure="1">
+  """
+
+// What can be beside a keyword list. Several look like one, or like the end of one.
+table Setting | markup: Str {
+  value       | "<crs:Tint>+5</crs:Tint>"
+  closed      | "<crs:Crop crs:Note='a > \"b\" />' />"
+  references  | "<dc:title>Caf&#233; &amp; thé 👶</dc:title\n>"
+  comment     | "<!-- </dc:subject><dc:subject><rdf:Bag><rdf:li>Stuff</rdf:li> -->"
+  cdata       | "<crs:Note><![CDATA[</crs:Note><dc:subject>Stuff]]></crs:Note>"
+  instruction | "<?note <dc:subject> ?>"
+  same_name   | "<crs:subject><rdf:Bag><rdf:li>Stuff</rdf:li></rdf:Bag></crs:subject>"
+  nested      | "<crs:Look><dc:subject><rdf:Bag><rdf:li>Stuff</rdf:li></rdf:Bag></dc:subject></crs:Look>"
+  description | next_description
+  whitespace  | " \t\r\n"
+}
+
+table Margin | text: Str {
+  compact    | ""
+  unix       | "\n  "
+  windows    | "\r\n\t"
+}
+
+// How a program writes one list, and what it puts before it.
+type Style { settings: List<Setting>, margin: Margin, is_seq: Bool, has_prefixes: Bool }
+
+fn Style.written(self, property: Property, items: [Str]) -> Text {
+  prefix = if @has_prefixes { "rdf:" } else { "" }
+  name = if @has_prefixes { property.label() } else { "{property.local}" }
+  container = prefix + if @is_seq { "Seq" } else { "Bag" }
+  (outer, inner) = if @has_prefixes {
+    ("", "")
+  } else {
+    (" xmlns='{property.namespace}'", " xmlns='{layout.rdf}'")
+  }
+
+  margin = @margin.text
+  lines = items.map(item => "{margin}<{prefix}li>{item}</{prefix}li>").join("")
+  settings = @settings.map(setting => setting.markup).join("")
+  "{settings}{margin}<{name}{outer}><{container}{inner}>{lines}{margin}</{container}></{name}{margin}>"
+}
+
+test "only the lists' items change, however a sidecar is laid out" (
+  styles: [Style; 3],
+  ending: List<Setting>,
+) {
+  order = each([0, 1, 2], [1, 2, 0], [2, 1, 0])
+  files = [("Stuff|Wrap", ["Stuff", "Wrap"]), ("Props|Wrap", ["Wrap", "Props"])].map(
+    ((path, flat)) => {
+      lists = order.map(at => {
+        property = Property.all[at]
+        if property is :paths {
+          styles[at].written(property, [path])
+        } else {
+          styles[at].written(property, flat)
+        }
+      })
+
+      xmp(lists.join("") + ending.map(setting => setting.markup).join(""))
+    }
+  )
+
+  expect Update(vocabulary.parse(studio), files[0]).contents == files[1].bytes
+}
+
+test "a missing list is added without disturbing its neighbors" (before: Setting, after: Setting) {
+  flat = bag("dc:subject", ["Props"])
+  added = bag("lr:hierarchicalSubject", ["Props"])
+  expect Update(vocabulary.parse(studio), xmp("{before.markup}{flat}{after.markup}")).contents
+    == xmp("{before.markup}{flat}{added}{after.markup}").bytes
 }
