@@ -52,3 +52,33 @@ test "a former name can't be a path that's still in use" {
   // Another branch may use the name, and a keyword may change just its capitals.
   expect paths_in("Poses\n\tSwaddled\n\t\twas: Wrap\nProps\n\tWrap\n\t\twas: wrap").size == 4
 }
+
+// One keyword of a generated outline. It's at most one level below the one before.
+type Node { depth: u8, is_heading: Bool, has_synonym: Bool, has_former: Bool, has_comment: Bool }
+
+test "a generated outline reads back as its keywords" (nodes: List<Node>) {
+  step = each("\t", "   ")
+  var text = "", expected = List<Keyword>(), above = List<Size>()
+  for id, node in nodes {
+    above.truncate(Int(node.depth) % (above.size + 1))
+    indent = step.repeat(above.size)
+    path = (above[..] + [id]).map(at => Word("Name {at}"))
+    var keyword = Keyword { path, parent: above.last(), is_heading: node.is_heading }
+    text.add(if node.is_heading { "{indent}[Name {id}]\n" } else { "{indent}Name {id}\n" })
+    if node.has_comment { text.add("# Name {id}\n\n") }
+    if node.has_synonym {
+      text.add("{indent}{step}\{Other {id}}\n")
+      keyword.synonyms.push(Word("Other {id}"))
+    }
+
+    if node.has_former {
+      text.add("{indent}{step}was: Old|Name {id}\n{indent}{step}was: Old {id}\n")
+      keyword.former_paths = [[Word("Old"), Word("Name {id}")], [Word("Old {id}")]]
+    }
+
+    expected.push(keyword)
+    above.push(id)
+  }
+
+  expect parse(text) == expected
+}

@@ -1,4 +1,4 @@
-import ./samples { studio }
+import ./samples { Line, Name, Names, joined, studio, tree_text }
 
 // Both lists are written with commas between their items.
 type Photo { paths: Text = "", flat: Text = "" }
@@ -103,29 +103,6 @@ test "what the vocabulary doesn't have is kept and listed" {
   }
 
   expect photo.plan().unknown == ["Places|Home", "People|Families|Okafor", "sepia"]
-}
-
-// With so few names, generated trees and photos are full of clashes.
-type Name = a | b | c | d | e
-type Names = List<Name> where 1 <= it.size <= 3
-type Line { depth: u8, name: Name, is_heading: Bool, synonym: Name?, former: Names? }
-
-fn joined(names: [Name], separator: Str) -> Text { names.map(name => name.name).join(separator) }
-
-// Leaves out each line that the vocabulary would be refused for.
-fn tree_text(lines: [Line]) -> Text {
-  var text = ""
-  for line in lines {
-    indent = " ".repeat(Int(line.depth) % 3)
-    name = if line.is_heading { "[{line.name.name}]" } else { line.name.name }
-    var longer = "{text}{indent}{name}\n"
-    if line.synonym is some(word) { longer.add("{indent} \{{word.name}}\n") }
-    if line.former is some(path) { longer.add("{indent} was: {joined(path, "|")}\n") }
-    _ = vocabulary.parse(longer) catch _ { continue }
-    text = longer
-  }
-
-  text
 }
 
 test "a second update changes nothing" (lines: List<Line>, paths: List<Names>, flat: List<Name>) {

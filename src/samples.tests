@@ -1,4 +1,5 @@
 // What the tests of several modules share.
+import ./vocabulary
 
 pub const studio = """
   Poses
@@ -52,4 +53,29 @@ pub fn bag(property: Str, items: [Str]) -> Text {
 
 pub fn photo(paths: [Str], flat: [Str]) -> Text {
   xmp(bag("dc:subject", flat) + bag("lr:hierarchicalSubject", paths))
+}
+
+// With so few names, generated trees and photos are full of clashes.
+pub type Name = a | b | c | d | e
+pub type Names = List<Name> where 1 <= it.size <= 3
+pub type Line { depth: u8, name: Name, is_heading: Bool, synonym: Name?, former: Names? }
+
+pub fn joined(names: [Name], separator: Str) -> Text {
+  names.map(name => name.name).join(separator)
+}
+
+// Leaves out each line that the vocabulary would be refused for.
+pub fn tree_text(lines: [Line]) -> Text {
+  var text = ""
+  for line in lines {
+    indent = " ".repeat(Int(line.depth) % 3)
+    name = if line.is_heading { "[{line.name.name}]" } else { line.name.name }
+    var longer = "{text}{indent}{name}\n"
+    if line.synonym is some(word) { longer.add("{indent} \{{word.name}}\n") }
+    if line.former is some(path) { longer.add("{indent} was: {joined(path, "|")}\n") }
+    _ = vocabulary.parse(longer) catch _ { continue }
+    text = longer
+  }
+
+  text
 }

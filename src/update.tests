@@ -1,5 +1,5 @@
 import ./layout
-import ./samples { bag, photo, studio, xmp }
+import ./samples { Line, Name, Names, bag, joined, photo, studio, tree_text, xmp }
 
 // One keyword of a generated reorganization. A parent is an earlier keyword, or the top level.
 type Node { old_parent: u8, new_parent: u8?, is_renamed: Bool, is_on_photo: Bool }
@@ -63,6 +63,51 @@ test "a photo ends up as if it had been tagged in the new tree" (tree: Tree) {
   expect (update.contents else copy before.bytes)
     == photo_with(new_paths, kept + ["sepia"] + added).bytes
   expect update.plan.questions.is_empty()
+}
+
+// A photo whose lists needn't agree with each other, or with the vocabulary's spelling.
+type Muddle { paths: List<Names>, flat: List<Name>, weighted: List<Name>?, is_shouted: Bool }
+
+fn Muddle.text(self) -> Text {
+  paths = @paths
+    .map(path => joined(path, "|"))
+    .map(path => if @is_shouted { path.upper_ascii() } else { path })
+  weighted = @weighted.map(list => bag("lr:weightedFlatSubject", list.map(name => name.name)))
+  xmp(
+    bag("dc:subject", @flat.map(name => name.name))
+      + (weighted else "")
+      + bag("lr:hierarchicalSubject", paths.map(path => path[..]))
+  )
+}
+
+test "a muddled sidecar ends up in step, and is then left alone" (
+  lines: List<Line>,
+  muddle: Muddle,
+) {
+  tree = vocabulary.parse(tree_text(lines))
+  before = muddle.text()
+  after = (Update(tree, before).contents else copy before.bytes).into_text()
+    else panic("the result is UTF-8")
+  expect Update(tree, after).contents is none
+
+  lists = sidecar.parse(after).keywords()
+  for keyword in tree.keywords {
+    above = "{words.path_text(keyword.path)}|"
+    if keyword.is_heading
+        or not lists[:paths].any(path => "{path.lower_ascii()}|".starts_with(above)) {
+      continue
+    }
+
+    expect lists[:flat].has(keyword.name().text)
+    if lists.get(:weighted) is some(weighted) { expect weighted.has(keyword.name().text) }
+  }
+}
+
+test "a word in only the weighted list is asked about too" {
+  text = xmp(bag("dc:subject", ["sepia"]) + bag("lr:weightedFlatSubject", ["Wrap"]))
+  update = Update(vocabulary.parse(studio), text)
+  expect update.contents is none
+  expect update.plan.questions.map(question => question.text) == ["Wrap"]
 }
 
 test "a damaged sidecar is refused, or else updated once and for all" (position: u16, byte: u8?) {
