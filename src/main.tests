@@ -71,6 +71,49 @@ test "a damaged sidecar is reported and left, and the rest are done" with scenar
   })
 }
 
+test "a failure outranks a question in the exit code, and both are reported" with scenarios {
+  with_tool(() => {
+    write_file("more/b.xmp", photo([], ["Wrap"]))
+    write_file("more/locked/c.xmp", old_photo())
+
+    // A folder can't be listed if one of its entries can't be looked at.
+    scenarios.main_host().edit_disk(disk => disk.denied = ["more/locked/c.xmp"])
+    expect run_command("tree.txt more --apply") == CommandResult {
+      exit_code: 3,
+      stdout: """
+        To review, and left as it is:
+          The bare keyword "Wrap" could be "Poses|Swaddled" or "Props|Wrap".
+            more/b.xmp
+        2 sidecars: 0 changed, 1 to review, 1 failed.
+
+        """,
+      stderr: "keyword-tree: more/locked: access is denied\n",
+    }
+  })
+}
+
+test "a change that couldn't be saved isn't reported as made" with scenarios {
+  with_tool(() => {
+    scenarios.main_host().edit_disk(disk => disk.free_bytes = 0)
+    expect run_command("tree.txt shoot --apply") == CommandResult {
+      exit_code: 3,
+      stdout: "1 sidecar: 0 changed, 0 to review, 1 failed.\n",
+      stderr: "keyword-tree: shoot/a.xmp: the disk is full\n",
+    }
+
+    expect read_file("shoot/a.xmp") == old_photo()
+  })
+}
+
+test "dropping a repeat is shown as a change" with scenarios {
+  with_tool(() => {
+    write_file("b.xmp", photo(["Props"], ["Props", "Props"]))
+    expect run_command("tree.txt b.xmp --apply").stdout
+      == "b.xmp\n  - repeats in dc:subject\n1 sidecar: 1 changed, 0 to review, 0 failed.\n"
+    expect read_file("b.xmp") == photo(["Props"], ["Props"])
+  })
+}
+
 test "a bad vocabulary or a missing path stops the run before it changes anything" with scenarios {
   with_tool(() => {
     write_file("bad.txt", "Props\n  was:")
