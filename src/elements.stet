@@ -257,11 +257,14 @@ pub fn Document.error(self, id: Id, message: Str) -> scan.ParseError {
 }
 
 // Returns the namespace that a prefix stands for at an element. The default one's prefix is empty.
-pub fn Document.namespace(self, id: Id, prefix: Str) -> Str? {
+pub fn Document.namespace(self, id: Id, prefix: Str) -> Text? {
   declaration = if prefix.is_empty() { "xmlns" } else { "xmlns:{prefix}" }
   var at = id
   loop {
-    if @elements[at].attributes.get(declaration) is some(namespace) { return namespace }
+    if @elements[at].attributes.get(declaration) is some(namespace) {
+      return if namespace.has('&') { @decode(at, namespace) } else { namespace }
+    }
+
     at = try @elements[at].parent
   }
 }
@@ -302,6 +305,8 @@ fn Document.decode(self, id: Id, source: Str) -> Text {
       c = if scanner.eat(";") { referenced_char(reference) } else { none }
       text.push_char(c else fail @error(id, "an & doesn't begin a character reference"))
     } else if not skip_aside(edit scanner) {
+      // Only an attribute's value can get here with one.
+      if scanner.eat("<") { fail @error(id, "an attribute has a < in it") }
       text.add(scanner.eat_until_one_of(ascii_set("<&")))
     }
   }

@@ -290,8 +290,8 @@ proof fn is_a_part(document: Document, id: Id, items: [Id], inner: Id) {
 }
 
 fn missing_list(document: Document, neighbor: Id, property: Property) -> KeywordList {
-  claim result.property == property
-  claim if is_a_list(document, neighbor) { is_in_place(document, result) }
+  claim if succeeds { result.property == property }
+  claim if succeeds and is_a_list(document, neighbor) { is_in_place(document, result) }
 
   at = document.elements[neighbor].end
   new_layout = fresh_layout(document, neighbor, property).after(document, neighbor)

@@ -27,6 +27,13 @@ test "a list is found by its namespace, in any description" {
   expect parse(unusual).keywords().get(:flat) == ["A"]
 }
 
+test "a namespace may be written with character references" {
+  text = photo(["A|B"], ["A"]).replace("http://", "http&#58;//")
+  expect parse(text).keywords() == keywords(["A|B"], ["A"])
+  expect parse(text.replace("http&#58;//www", "http://www")).keywords() == keywords(["A|B"], ["A"])
+  expect problem(text.replace("purl.org", "<")) == "an attribute has a < in it"
+}
+
 test "keywords in a form that could be misread are refused" {
   content = each(
     "Wrap",
