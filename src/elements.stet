@@ -295,6 +295,7 @@ pub fn Document.own_text(self, id: Id) -> Text {
 }
 
 fn Document.decode(self, id: Id, source: Str) -> Text {
+  if source.find_in(ascii_set("<&\r")) is none { return source }
   normalized = source.replace("\r\n", "\n").replace("\r", "\n")
   var scanner = scan.new(normalized), text = ""
   while not scanner.is_at_end() {
