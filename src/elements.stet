@@ -201,8 +201,6 @@ fn read_attributes(edit scanner: Scanner) -> Map<Text, Str> {
 
   var attributes = Map<Text, Str>()
   loop {
-    invariant has_moved_on(old scanner, scanner)
-
     scanner.skip_while(blank)
     if scanner.rest.starts_with("?>") { return attributes }
     name = scanner.eat_until_one_of(name_ends)

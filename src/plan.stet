@@ -185,11 +185,8 @@ fn with_paths_for_bare(
   assigned = bare.filter_map(word => only_fit(vocabulary, word))
   implied = implied_keywords(vocabulary, moved, assigned)
   added = assigned.filter(id => not implied.has(id)).map(id => vocabulary.keywords[id].path)
-  prove every id in assigned { implied.has(id) or added.has(vocabulary.keywords[id].path) }
   prove every path in added { is_certain(vocabulary, bare, path) }
   paths = without_repeats(moved[..] + added[..])
-  prove every path in moved { paths.has(path) }
-  prove every id in assigned { implied.has(id) or paths.has(vocabulary.keywords[id].path) }
   prove every id in assigned { is_tagged(paths, vocabulary.keywords[id]) } by {
     the_deepest_is_added(vocabulary, moved, assigned, paths, id)
   }

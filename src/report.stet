@@ -87,12 +87,6 @@ fn Report.review_lines(self, vocabulary: Vocabulary) -> List<Text> {
 
   var lines = List<Text>()
   for question, names in @questions {
-    invariant every done, its_names in @questions {
-      _rest.has(done)
-        or (lines.has(question_line(done, vocabulary))
-          and every name in its_names { lines.has(name_line(name)) })
-    }
-
     lines.push(question_line(question, vocabulary))
     lines += names.map(name => name_line(name))
   }

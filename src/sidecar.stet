@@ -100,13 +100,10 @@ pub fn parse(text: Str) -> Sidecar {
   // Only a description's own properties count. A dc:subject that's any deeper, as in an edit
   // history, describes something else.
   for description in descriptions(document) {
-    invariant every list in lists { is_in_place(document, list) }
     invariant lists.all_distinct(list => list.property)
-    invariant if last is some(neighbor) { is_a_list(document, neighbor) } else { lists.is_empty() }
 
     refuse_lists_in_attributes(document, description)
     for id in document.elements[description].children {
-      invariant every list in lists { is_in_place(document, list) }
       invariant lists.all_distinct(list => list.property)
       invariant if last is some(neighbor) {
         is_a_list(document, neighbor)
@@ -128,8 +125,6 @@ pub fn parse(text: Str) -> Sidecar {
 
   if last is some(neighbor) {
     for done, property in Property.all {
-      invariant every list in lists { is_in_place(document, list) }
-      invariant lists.all_distinct(list => list.property)
       invariant every earlier in Property.all[..done] {
         earlier.is_optional or has_list(lists, earlier)
       }

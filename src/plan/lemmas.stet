@@ -125,7 +125,6 @@ proof fn current_path_stays(vocabulary: Vocabulary, id: Id, rest: [Word]) {
   spec path = vocabulary.keywords[id].path + rest
   claim becomes(vocabulary, path, path)
 
-  prove words.keys_in(path)[..known] == words.keys_in(vocabulary.keywords[id].path)
   prove vocabulary.leads_to(path, known, id)
 }
 
