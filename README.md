@@ -76,20 +76,52 @@ doesn't explain is left and reported too.
 
 ## What's proved, and what's tested
 
-Proved, for every input:
-- The new contents of a sidecar differ from the old only in the places that were found to be its
-  keyword lists, or where a missing list is added. Finding those places is only tested.
-- The only thing that's ever saved is the update of what the sidecar was read to hold, and a preview
-  saves nothing.
-- A bare keyword gives a photo a new path only if exactly one keyword goes by that word.
-- A flat word that a remaining path needs is never removed. One that was on none of the photo's paths
-  is removed only if exactly one keyword goes by it.
-- Each old path has a counterpart in the new list. That it's the right one is only tested.
+These are proved for every input, given what was read from the vocabulary and the sidecar. They don't
+say that a run never panics.
 
-The last three are about the plan for a photo. Before every save, the new file is read back and checked
-to have the planned keywords.
+**The rest of the file**
+- The new contents differ from the old only in the places of the keyword lists, or where a missing
+  list is added just after one.
+- Such a place runs from the list's start tag to its own end tag, and no element begins in it but the
+  list's container and items. So it can't take in an editing setting.
 
-Only tested: reading the vocabulary and the XML, that old names go and the flat list gets the new ones,
-the report, that a second run changes nothing, and that a crash, a power cut or a second run at the
-same time leaves each sidecar whole. An edit that another program saves during a run is kept, unless it
-lands in the instant before the new file takes the old one's place.
+**Paths**
+- Each old path has its counterpart in the new list. A path moves if, and only if, the vocabulary leads
+  it to exactly one keyword, and the words below that keyword come along. Any other stays as it is.
+- A current path stays, apart from its spelling. A former path of several words goes to the keyword
+  that lists it, or stays if two do. No longer path changes branches on its last word alone.
+- The only other new paths are for bare keywords that exactly one keyword goes by, and each of those
+  ends up on a path.
+
+**Each flat list**
+- It ends up with every keyword that the photo's paths run through, apart from headings, and gains no
+  other word.
+- An old parent or a former name with one meaning is removed if, and only if, no remaining path needs
+  it, as one of its words or as a synonym.
+- A word that the vocabulary doesn't have is removed only if it was on a path that moved.
+
+**Questions**
+- A bare keyword that fits two branches stays, and is asked about with all of its meanings. A path that
+  has some of the vocabulary's words but doesn't lead to one keyword is asked about too. Nothing else is.
+- The printed report has a line for each question of each sidecar that didn't fail. Unless the exit code
+  is 3, no sidecar failed, and it's 1 exactly when there's a question.
+
+**Saving**
+- The plan is made from all of the sidecar's paths and flat words, and the new lists are the plan's.
+- The only thing that's ever saved is the update of what that sidecar was read to hold. With `--apply`,
+  a sidecar that has a change is saved or else fails. A preview saves nothing.
+- Planning again from the new lists adds and removes no path and no word.
+
+Two things are checked on every sidecar that changes, before it's saved: that what's written in a list's
+place is that list and nothing else, and that the new file reads back with the planned keywords. If
+either is false, the run stops with a panic.
+
+Only tested:
+- Reading the vocabulary, and which spellings count as the same word.
+- That the XML reader sees every tag and decodes text correctly, and that it picks the right lists by
+  their namespace and depth.
+- Finding the sidecars, the report's wording, and the choices that it offers for a path.
+- The order and layout of the new lists, and that a second run leaves every byte as it is.
+- That a crash, a power cut or a second run at the same time leaves each sidecar whole. An edit that
+  another program saves during a run is kept, unless it lands in the instant before the new file takes
+  the old one's place.
