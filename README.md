@@ -109,7 +109,7 @@ say that a run never panics.
 **Saving**
 - The plan is made from all of the sidecar's paths and flat words, and the new lists are the plan's.
 - The only thing that's ever saved is the update of what that sidecar was read to hold. With `--apply`,
-  a sidecar that has a change is saved or else fails. A preview saves nothing.
+  each sidecar that was found and has a change is saved, or else fails. A preview saves nothing.
 - Planning again from the new lists adds and removes no path and no word.
 
 Two things are checked on every sidecar that changes, before it's saved: that what's written in a list's

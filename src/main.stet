@@ -53,7 +53,11 @@ fn run(options: Options) -> u8 {
   // A preview writes nothing.
   claim if not options.apply { file_changes.Snapshot.replace_if_unchanged never called }
 
-  // With --apply, each sidecar is saved.
+  // No sidecar that was found is skipped, and --apply holds for each.
+  claim if succeeds {
+    last find_sidecars returned found and every _, path in found { update_file(path: path) called }
+  }
+
   claim before update_file(_, _, should_save) { should_save == options.apply }
 
   // The exit code says when something needs review, unless it says that something failed.
@@ -86,6 +90,9 @@ fn run(options: Options) -> u8 {
     invariant summary.has_failures() or update_file never failed
     invariant if summary.has_failures() { complain called }
     invariant has_every_question(summary)
+    invariant every done, its_path in sidecars {
+      _rest.has(done) or update_file(path: its_path) called
+    }
 
     update = update_file(tree, path, options.apply) catch e {
       complain(match e {
@@ -98,6 +105,9 @@ fn run(options: Options) -> u8 {
     }
 
     summary.add(name, update)
+
+    // This step makes the loop's proof much quicker.
+    prove summary.has_questions() == was_asked()
     if update.contents is not none { print_lines(report.changes(name, update)) }
   }
 

@@ -36,6 +36,9 @@ pub fn Report.add(edit self, name: Str, update: Update) {
     if (old self).asks(question, earlier) { @asks(question, earlier) }
   }
 
+  claim @has_questions() == ((old self).has_questions() or not update.plan.questions.is_empty())
+  claim @has_failures() == (old self).has_failures()
+
   @done += 1
   if update.contents is not none { @changed += 1 }
   if not update.plan.questions.is_empty() { @to_review += 1 }
