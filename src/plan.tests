@@ -64,6 +64,35 @@ test "a synonym finds its keyword, and stays" {
     == Photo { paths: "Poses|Swaddled", flat: "bundled, Poses, Swaddled" }
 }
 
+const synonyms = """
+  Permissions
+    Print allowed
+      \{printable}
+      was: Release
+    Portfolio only
+      was: Permissions|Print allowed|Portfolio
+      was: Release|Portfolio
+    Expired
+  """
+
+test "an old parent's synonym goes with it, and doesn't bring it back" {
+  photo = each(
+    Photo {
+      paths: "Permissions|Print allowed|Portfolio",
+      flat: "Permissions, Print allowed, printable, Portfolio",
+    },
+    Photo { paths: "Release|Portfolio", flat: "Release, printable, Portfolio" },
+  )
+
+  expect photo.updated(synonyms)
+    == Photo { paths: "Permissions|Portfolio only", flat: "Permissions, Portfolio only" }
+}
+
+test "a parent's synonym waits with a path that's left for review" {
+  photo = Photo { paths: "Release|Expired", flat: "Release, printable, Expired" }
+  expect photo.updated(synonyms) == photo
+}
+
 test "a bare word that fits two branches is left and asked about, whatever else the photo has" {
   photo = each(
     Photo { flat: "Wrap" },
