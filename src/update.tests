@@ -2,7 +2,14 @@ import ./layout
 import ./samples { Line, Name, Names, bag, joined, photo, studio, tree_text, xmp }
 
 // One keyword of a generated reorganization. A parent is an earlier keyword, or the top level.
-type Node { old_parent: u8, new_parent: u8?, is_renamed: Bool, is_on_photo: Bool }
+type Node {
+  old_parent: u8,
+  new_parent: u8?,
+  is_renamed: Bool,
+  has_synonym: Bool,
+  is_on_photo: Bool,
+}
+
 type Tree { nodes: List<Node> }
 
 fn Tree.parent(self, id: Int, is_new: Bool) -> Int? {
@@ -27,6 +34,7 @@ fn Tree.outline(self, parent: Int?, indent: Str) -> Text {
   for id, node in @nodes {
     if @parent(id, true) != parent { continue }
     text.add("{indent}{@name(id, true)}\n")
+    if node.has_synonym { text.add("{indent}\t\{Also {id}}\n") }
     if @parent(id, false) != parent {
       text.add("{indent}\twas: {@path(id, false).join("|")}\n")
     } else if node.is_renamed {
@@ -46,6 +54,15 @@ fn Tree.photo_paths(self, is_new: Bool) -> List<List<Text>> {
     .map(id => @path(id, is_new))
 }
 
+// Lightroom puts these in the flat list, for a photo's keywords and for their parents.
+fn Tree.photo_synonyms(self, is_new: Bool) -> List<Text> {
+  paths = @photo_paths(is_new)
+  List
+    .filled_by(@nodes.size, id => id)
+    .filter(id => @nodes[id].has_synonym and paths.any(path => path.has(@name(id, is_new))))
+    .map(id => "Also {id}")
+}
+
 fn photo_with(paths: [List<Text>], flat: [Text]) -> Text {
   joined = paths.map(path => path.join("|"))
   photo(joined.map(path => path[..]), flat.map(word => word[..]))
@@ -53,12 +70,13 @@ fn photo_with(paths: [List<Text>], flat: [Text]) -> Text {
 
 test "a photo ends up as if it had been tagged in the new tree" (tree: Tree) {
   (old_paths, new_paths) = (tree.photo_paths(false), tree.photo_paths(true))
-  old_words = Set.of(old_paths.flat_map(path => copy path))
+  old_words = Set.of(old_paths.flat_map(path => copy path) + tree.photo_synonyms(false))
   new_words = Set.of(new_paths.flat_map(path => copy path))
   before = photo_with(old_paths, old_words.keys() + ["sepia"])
   update = Update(vocabulary.parse(tree.outline(none, "")), before)
 
-  kept = old_words.keys().filter(word => new_words.has(word))
+  new_synonyms = tree.photo_synonyms(true)
+  kept = old_words.keys().filter(word => new_words.has(word) or new_synonyms.has(word))
   added = new_words.keys().filter(word => not old_words.has(word))
   expect (update.contents else copy before.bytes)
     == photo_with(new_paths, kept + ["sepia"] + added).bytes
