@@ -28,6 +28,8 @@
 - The last word of a former path also counts as a former name. Its other words don't.
 - A flat word isn't bare if it's on one of the photo's paths, before or after the update, or is a
   synonym of a keyword on one. So `Wrap` isn't asked about once `Knit` has brought `Props|Wrap|Knit`.
+- An old parent's synonym goes with it. If the synonym fits another keyword too, it stays and is asked
+  about. If the old path could mean either of two parents, their synonyms count as bare.
 - A bare keyword gets no path of its own if another of the photo's paths runs through it.
 - Paths keep their order. New paths and new flat words go at the end, and exact repeats are dropped.
 - A path brings the keywords that it runs through to the flat list, even if it's left for review. Its

@@ -28,7 +28,8 @@ pub fn Plan.new(vocabulary: Vocabulary, paths: [List<Word>], flat: [Word]) -> Pl
   // No path is lost, and a bare keyword is never assigned by guesswork.
   claim every path in paths { result.paths.any(new => becomes(vocabulary, path, new)) }
   claim every new in result.paths {
-    paths.any(path => becomes(vocabulary, path, new)) or is_certain(vocabulary, flat, new)
+    paths.any(path => becomes(vocabulary, path, new))
+      or is_for_bare_word(vocabulary, paths, flat, new)
   }
 
   claim if is_settled(vocabulary, paths, flat) {
@@ -39,8 +40,8 @@ pub fn Plan.new(vocabulary: Vocabulary, paths: [List<Word>], flat: [Word]) -> Pl
   // A bare keyword that has just one meaning is given it.
   claim every word in flat {
     every id, keyword in vocabulary.keywords {
-      if vocabulary.is_only_meaning(word, id) and not is_on(paths, word.key) {
-        is_tagged(result.paths, keyword) or is_on(result.paths, word.key)
+      if vocabulary.is_only_meaning(word, id) and not is_needed(vocabulary, paths, word.key) {
+        is_tagged(result.paths, keyword)
       }
     }
   }
@@ -87,29 +88,23 @@ pub fn Plan.new(vocabulary: Vocabulary, paths: [List<Word>], flat: [Word]) -> Pl
 
   prove if is_settled(vocabulary, paths, flat) { moved == paths }
 
-  // A flat word is bare unless it's there because of a path.
-  explained = keys_explained_by(vocabulary, moved)
-  bare = flat.filter(word => not old_keys.has(word.key) and not explained.has(word.key))
+  // A flat word is bare unless it's there because of a path, as the photo had it before any move.
+  explained = keys_explained_by(vocabulary, paths)
+  bare = flat.filter(word => not explained.has(word.key))
   prove if is_settled(vocabulary, paths, flat) {
     every word in bare { not has_one_meaning(vocabulary, word) }
   }
 
   new_paths = with_paths_for_bare(vocabulary, bare, moved)
-  proof needs_grow(vocabulary, moved, new_paths)
-  prove every word in flat {
-    every id, keyword in vocabulary.keywords {
-      if vocabulary.is_only_meaning(word, id) and not is_on(paths, word.key) {
-        is_tagged(new_paths, keyword) or is_on(new_paths, word.key)
-      }
-    }
-  } by {
-    cases explained.has(word.key)
-  }
-
   needed = keys_explained_by(vocabulary, new_paths)
   var review = Review {}
   review.add_paths(vocabulary, paths)
-  review.add_words(vocabulary, bare.filter(word => not needed.has(word.key)))
+
+  // An old parent's synonym that fits another keyword too may have been meant as that one.
+  review.add_words(
+    vocabulary,
+    flat.filter(word => not old_keys.has(word.key) and not needed.has(word.key)),
+  )
   Plan {
     obsolete: obsolete_keys(vocabulary, flat, old_keys, needed),
     names: names_on(vocabulary, new_paths),
@@ -257,6 +252,14 @@ fn keywords_on(vocabulary: Vocabulary, paths: [List<Word>]) -> Set<Id> {
   Set.of(paths.flat_map(path => vocabulary.lineage(path)))
 }
 
+fn keywords_passed(vocabulary: Vocabulary, paths: [List<Word>]) -> Set<Id> {
+  claim every id: Id {
+    result.has(id) == paths.any(path => vocabulary.passes(path, id))
+  }
+
+  Set.of(paths.flat_map(path => vocabulary.passed_by(path)))
+}
+
 fn keys_on(paths: [List<Word>]) -> Set<Text> {
   claim every key: Text { result.has(key) == is_on(paths, key) }
 
@@ -267,11 +270,17 @@ fn keys_on(paths: [List<Word>]) -> Set<Text> {
 fn keys_explained_by(vocabulary: Vocabulary, paths: [List<Word>]) -> Set<Text> {
   claim every key: Text { result.has(key) == is_needed(vocabulary, paths, key) }
 
-  var keys = keys_on(paths)
-  for id in keywords_on(vocabulary, paths) {
-    keys.extend(words.keys(vocabulary.keywords[id].synonyms))
+  keys_on(paths).union(synonyms_of(vocabulary, keywords_passed(vocabulary, paths)))
+}
+
+fn synonyms_of(vocabulary: Vocabulary, ids: Set<Id>) -> Set<Text> {
+  claim every key: Text {
+    result.has(key)
+      == any id, keyword in vocabulary.keywords { ids.has(id) and has_key(keyword.synonyms, key) }
   }
 
+  var keys = Set<Text>()
+  for id in ids { keys.extend(words.keys(vocabulary.keywords[id].synonyms)) }
   keys
 }
 

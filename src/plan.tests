@@ -88,6 +88,19 @@ test "an old parent's synonym goes with it, and doesn't bring it back" {
     == Photo { paths: "Permissions|Portfolio only", flat: "Permissions, Portfolio only" }
 }
 
+test "an old parent's synonym that fits another keyword too stays, and is asked about" {
+  text = synonyms + "\nProducts\n  Printable"
+  photo = Photo { paths: "Release|Portfolio", flat: "printable" }
+  expect photo.updated(text)
+    == Photo { paths: "Permissions|Portfolio only", flat: "printable, Permissions, Portfolio only" }
+  expect photo.plan(text).questions.map(question => question.text) == ["printable"]
+}
+
+test "a synonym on another branch isn't taken for an old parent's" {
+  expect Photo { paths: "Wrap|Knit", flat: "bundled" }.updated().paths
+    == "Props|Wrap|Knit, Poses|Swaddled"
+}
+
 test "a parent's synonym waits with a path that's left for review" {
   photo = Photo { paths: "Release|Expired", flat: "Release, printable, Expired" }
   expect photo.updated(synonyms) == photo

@@ -83,6 +83,17 @@ pub spec fn Vocabulary.leads_to(self, path: [Word], known: Int, id: Int) -> Bool
     }
 }
 
+// The path begins with words that can mean nothing but this keyword, by its current path or an old
+// one. The rest of the path may lead somewhere else, or nowhere.
+pub spec fn Vocabulary.passes(self, path: [Word], id: Int) -> Bool {
+  0 <= id < @keywords.size
+    and any size in 1..=path.size { @can_only_mean(keys_in(path)[..size], id) }
+}
+
+spec fn Vocabulary.can_only_mean(self, keys: [Text], id: Int) -> Bool {
+  every other in 0..@keywords.size { @could_mean(keys, other, false) == (other == id) }
+}
+
 pub fn parse(text: Str) -> Vocabulary {
   var vocabulary = Vocabulary {}
   for keyword in outline.parse(text) { vocabulary.add(keyword) }
@@ -158,6 +169,33 @@ pub fn Vocabulary.lineage(self, path: [Word]) -> List<Id> {
   }
 
   ids
+}
+
+// Returns the keywords that a path passes, even by their former names, from the top down.
+pub fn Vocabulary.passed_by(self, path: [Word]) -> List<Id> {
+  claim every id: Id { result.has(id) == @passes(path, id) }
+
+  keys = words.keys(path)
+  var ids = List<Id>(), reached = List<Id>()
+  for done in 0..path.size {
+    invariant @are_meanings(reached, keys[..done], false)
+    invariant every id: Id {
+      ids.has(id)
+        == (id < @keywords.size and any size in 1..done + 1 { @can_only_mean(keys[..size], id) })
+    }
+
+    reached = @meanings(keys[..done + 1], reached, is_bare: false)
+    prove reached.size < 2 or reached[0] != reached[1]
+    if reached is [id] { ids.push(id) }
+  }
+
+  ids
+}
+
+// A path passes each keyword that it runs through, so those keywords keep their synonyms.
+pub proof fn lineage_is_passed(vocabulary: Vocabulary, path: [Word], id: Id) {
+  require id < vocabulary.keywords.size and runs_through(path, vocabulary.keywords[id])
+  claim vocabulary.passes(path, id)
 }
 
 pub type Placement =

@@ -9,12 +9,11 @@ spec fn is_tagged(paths: [List<Word>], keyword: Keyword) -> Bool {
   paths.any(path => runs_through(path, keyword))
 }
 
-// The word is on one of the paths, or is a synonym of a keyword that is.
+// The word is on one of the paths, or is a synonym of a keyword that one of them passes.
 spec fn is_needed(vocabulary: Vocabulary, paths: [List<Word>], key: Str) -> Bool {
-  is_on(paths, key)
-    or vocabulary.keywords.any(
-      keyword => is_tagged(paths, keyword) and has_key(keyword.synonyms, key)
-    )
+  is_on(paths, key) or any id, keyword in vocabulary.keywords {
+    has_key(keyword.synonyms, key) and paths.any(path => vocabulary.passes(path, id))
+  }
 }
 
 // The word is the name of a keyword on one of the paths, and that isn't a heading.
@@ -44,7 +43,7 @@ spec fn becomes(vocabulary: Vocabulary, path: [Word], new: [Word]) -> Bool {
   }
 }
 
-// A flat word that no path accounts for, before or after the update, and that fits two keywords.
+// A flat word that fits two keywords, that's on no old path and that no new path needs.
 spec fn is_in_doubt(
   vocabulary: Vocabulary,
   paths: [List<Word>],
@@ -75,6 +74,22 @@ spec fn is_doubtful(vocabulary: Vocabulary, path: [Word]) -> Bool {
 
 spec fn asks_about_path(question: Question, path: [Word]) -> Bool {
   question.doubt is not :ambiguous_word and question.text == path.map(word => word.text).join("|")
+}
+
+// A flat word that isn't there because of one of the photo's paths can mean nothing but the keyword
+// that has the new path.
+spec fn is_for_bare_word(
+  vocabulary: Vocabulary,
+  paths: [List<Word>],
+  flat: [Word],
+  new: [Word],
+) -> Bool {
+  any id, keyword in vocabulary.keywords {
+    keyword.path == new
+      and flat.any(
+        word => vocabulary.is_only_meaning(word, id) and not is_needed(vocabulary, paths, word.key)
+      )
+  }
 }
 
 // One of the flat words can mean nothing but the keyword that has this path.
