@@ -44,6 +44,13 @@ test "--apply saves them, and a second run has nothing to do" with scenarios {
   })
 }
 
+test "a sidecar is counted once, however its path is spelled" with scenarios {
+  with_tool(() => {
+    again = each("./shoot", "shoot//a.xmp", "/here/shoot", "shoot/../shoot/a.xmp", ".")
+    expect run_command("tree.txt shoot {again}") == run_command("tree.txt shoot")
+  })
+}
+
 test "folders are searched for sidecars that aren't hidden" with scenarios {
   with_tool(() => {
     others = ["shoot/._a.xmp", "shoot/.trash/c.xmp", "shoot/a.cr3"]

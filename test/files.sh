@@ -51,6 +51,12 @@ mkfifo odd/pipe.xmp
 apply odd 3 '2 sidecars: 0 changed, 0 to review, 2 failed.'
 cmp old outside.xmp
 
+# What's reached by two routes is counted once, even if it fails.
+ln -s odd alias
+code=0
+"$PROGRAM" tree.txt odd ./odd alias > out 2> err || code=$?
+[ "$code $(cat out)" = '3 2 sidecars: 0 would change, 0 to review, 2 failed.' ] || { cat out; exit 1; }
+
 # Thousands of photos, and a vocabulary of thousands of keywords.
 seq 5000 | sed 's/^/Client /' >> tree.txt
 text=$(cat old)
