@@ -39,5 +39,5 @@
 - A sidecar with a DOCTYPE, two of the same list, or keywords that aren't plain list items is refused.
 - A sidecar that's already up to date isn't rewritten. One that's saved keeps its permissions, but not
   its hard links.
-- A sidecar that's named twice is done once, unless its path is spelled two ways, as in `a.xmp ./a.xmp`.
-  Then it's counted twice.
+- A sidecar that's named twice is done once, under the first name, even if the other is spelled
+  differently or goes through a link.

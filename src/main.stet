@@ -75,9 +75,9 @@ fn run(options: Options) -> u8 {
   }
 
   tree = read_vocabulary(options.vocabulary.path())
-  var summary = Report(is_preview: not options.apply), unreadable = List<io.Error>()
-  sidecars = find_sidecars(options.paths, error => unreadable.push(error))
-  for error in unreadable {
+  var summary = Report(is_preview: not options.apply), unreadable = Map<Text, io.Error>()
+  sidecars = find_sidecars(options.paths, (real, error) => unreadable.put(real, error))
+  for _, error in unreadable {
     invariant not summary.has_questions()
     invariant if summary.has_failures() { complain called }
 
@@ -85,7 +85,7 @@ fn run(options: Options) -> u8 {
     summary.add_failure()
   }
 
-  for name, path in sidecars {
+  for _, path in sidecars {
     invariant summary.has_questions() == was_asked()
     invariant summary.has_failures() or update_file never failed
     invariant if summary.has_failures() { complain called }
@@ -94,6 +94,7 @@ fn run(options: Options) -> u8 {
       _rest.has(done) or update_file(path: its_path) called
     }
 
+    name = path.display()
     update = update_file(tree, path, options.apply) catch e {
       complain(match e {
         io.Error(error) => error.unquoted()
@@ -146,8 +147,9 @@ fn read_vocabulary(path: Path) -> Vocabulary {
   tree
 }
 
-// Returns the sidecars by name, so that one that's named twice is done once.
-fn find_sidecars(operands: [cli.File], on_failure: fn(io.Error)) -> Map<Text, Path> {
+// Returns the sidecars by their real paths, so that one that's named twice is done once.
+// `on_failure` is given a real path too.
+fn find_sidecars(operands: [cli.File], on_failure: fn(Str, io.Error)) -> Map<Text, Path> {
   var found = Map<Text, Path>()
   for operand in operands {
     add_sidecars(edit found, operand.path(), on_failure) catch io.Error(e) {
@@ -158,24 +160,32 @@ fn find_sidecars(operands: [cli.File], on_failure: fn(io.Error)) -> Map<Text, Pa
   found
 }
 
-fn add_sidecars(edit found: Map<Text, Path>, path: Path, on_failure: fn(io.Error)) {
+fn add_sidecars(edit found: Map<Text, Path>, path: Path, on_failure: fn(Str, io.Error)) {
   stat = io.stat(path) else fail io.error(path, :missing)
+  real = io.real_path(path)
   if stat.kind is not :folder {
     // A pattern such as shoot/* also matches raw files and backups.
     if not is_xmp(path.display()) {
       fail Refusal { message: "{path.display()}: it isn't a folder or an .xmp file" }
     }
 
-    found[path.display()] = path
+    _ = found.get_or_insert(real, path)
     return
   }
 
-  for entry in io.walk(path, below => not is_hidden(below), (_, error) => on_failure(error)) {
+  // A walk follows no links, so a name below a real path is real too.
+  top = real.trim_suffix("/")
+  entries = io.walk(
+    path,
+    below => not is_hidden(below),
+    (below, error) => on_failure("{top}/{below}", error),
+  )
+  for entry in entries {
     if entry.stat.kind is :folder or not is_xmp(entry.name) or is_hidden(entry.name) { continue }
     if entry.stat.kind is :link {
-      on_failure(io.error(entry.path, :link))
+      on_failure("{top}/{entry.name}", io.error(entry.path, :link))
     } else {
-      found[entry.path.display()] = entry.path
+      _ = found.get_or_insert("{top}/{entry.name}", entry.path)
     }
   }
 }
