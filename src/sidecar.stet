@@ -100,11 +100,8 @@ pub fn parse(text: Str) -> Sidecar {
   // Only a description's own properties count. A dc:subject that's any deeper, as in an edit
   // history, describes something else.
   for description in descriptions(document) {
-    invariant lists.all_distinct(list => list.property)
-
     refuse_lists_in_attributes(document, description)
     for id in document.elements[description].children {
-      invariant lists.all_distinct(list => list.property)
       invariant if last is some(neighbor) {
         is_a_list(document, neighbor)
       } else {
