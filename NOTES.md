@@ -1,11 +1,27 @@
 # Notes
 
 ## Open questions
+- Should a bare word be asked about if it was also a parent on a former path? With
+  `was: Release|Print|Yes` and a keyword `Products|Print`, a photo that has only the flat words
+  `Release, Print, Yes` is given `Products|Print`, with no question. Asking would be safer, but would
+  also hold up a parent that really did move.
+- Should a former path's last word count outside that path? It does, so a bare `Yes` becomes
+  `Print allowed` even beside `Release, Web`, unless `Release|Web|Yes` is listed too. `Permissions|Yes`
+  does as well. The alternative is to ask about both.
+- Should an old parent go if no path moves it? If a photo has `Newborn` as a path of its own beside
+  `Newborn|Posing`, or has only flat words, `Newborn` stays and is listed as not in the vocabulary.
+  If the vocabulary has `Sessions|Newborn`, it's given that.
+- Should a top-level keyword be asked about if it's also another keyword's former name? The path
+  `Approved` stays, with no question, even if `Print|Portfolio only` has `was: Approved`.
+- Should a link to a folder be reported? Inside a searched folder it's passed over in silence, so its
+  photos keep their old keywords. A link to a sidecar there counts as a failure.
 - The spec gives no syntax for the vocabulary. It's Lightroom's keyword list, which has synonyms but
   no former names, with `was:` lines added for those.
 - The spec doesn't say which XMP properties are the keyword lists. The paths are Lightroom's
   `lr:hierarchicalSubject`, which Bridge, darktable and Capture One write too. Other programs' own
   copies, such as `digiKam:TagsList`, count as outside the lists, so they keep the old keywords.
+  That's pointed out only for a sidecar that changes. A whole path in a flat list, such as
+  `Newborn|Posing` in `dc:subject`, is kept as a word that the vocabulary doesn't have.
 - The spec doesn't say whether a synonym on a photo gives way to the keyword's own name. It stays,
   since Lightroom puts synonyms in the flat list on purpose. A former name is replaced.
 
@@ -34,6 +50,8 @@
 - Paths keep their order. New paths and new flat words go at the end, and exact repeats are dropped.
 - A path brings the keywords that it runs through to the flat list, even if it's left for review. Its
   other words aren't added. So `Props|Froggy` brings `Props`, and not `Froggy` from `Poses|Froggy`.
+- A synonym or a heading that's in a flat list keeps its spelling, and so does a path that's left for
+  review.
 - A list that a sidecar lacks goes after its last keyword list, and declares its own namespace.
 - An XML comment inside a keyword list belongs to the item after it, and is removed with that item.
 - A sidecar with a DOCTYPE, two of the same list, or keywords that aren't plain list items is refused.

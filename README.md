@@ -90,19 +90,20 @@ say that a run never panics.
   it to exactly one keyword, and the words below that keyword come along. Any other stays as it is.
 - A current path stays, apart from its spelling. A former path of several words goes to the keyword
   that lists it, or stays if two do. No longer path changes branches on its last word alone.
-- The only other new paths are for bare keywords that exactly one keyword goes by, and each of those
-  ends up on a path.
+- The only other new paths are for bare keywords that fit exactly one keyword, and each of those ends up
+  on a path. A word of an old path, or a synonym of a keyword on one, isn't bare.
 
 **Each flat list**
 - It ends up with every keyword that the photo's paths run through, apart from headings, and gains no
   other word.
-- An old parent or a former name with one meaning is removed if, and only if, no remaining path needs
-  it, as one of its words or as a synonym.
+- A word of one of the photo's old paths is removed if, and only if, no remaining path needs it, as one
+  of its words or as a synonym. So is a former name or a synonym that fits just one keyword.
 - A word that the vocabulary doesn't have is removed only if it was on a path that moved.
 
 **Questions**
-- A bare keyword that fits two branches stays, and is asked about with all of its meanings. A path that
-  has some of the vocabulary's words but doesn't lead to one keyword is asked about too. Nothing else is.
+- A flat word that fits two branches stays, and is asked about with all of its meanings, unless it was on
+  one of the photo's old paths or a new one needs it. A path that has some of the vocabulary's words but
+  doesn't lead to one keyword is asked about too. Nothing else is.
 - The printed report has a line for each question of each sidecar that didn't fail. Unless the exit code
   is 3, no sidecar failed, and it's 1 exactly when there's a question.
 
@@ -120,8 +121,13 @@ Only tested:
 - Reading the vocabulary, and which spellings count as the same word.
 - That the XML reader sees every tag and decodes text correctly, and that it picks the right lists by
   their namespace and depth.
-- Finding the sidecars, the report's wording, and the choices that it offers for a path.
+- Finding the sidecars, and reporting a folder that can't be searched.
+- The rest of the report: its wording, the changes and totals that it shows, which sidecars it names
+  under a question, and the choices that it offers for a path.
 - The order and layout of the new lists, and that a second run leaves every byte as it is.
 - That a crash, a power cut or a second run at the same time leaves each sidecar whole. An edit that
   another program saves during a run is kept, unless it lands in the instant before the new file takes
   the old one's place.
+
+On a disk with no journal, such as FAT or exFAT, a power cut can lose the sidecar that's being saved.
+Memory cards and many portable drives are like that, so back those up first.
