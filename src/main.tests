@@ -172,6 +172,50 @@ test "doubts are grouped for review on every run, and the rest of a photo is upd
   })
 }
 
+const releases = "Products\n\tPrint\n[Permissions]\n\tPrint allowed\n\t\twas: Release|Print|Yes\n"
+
+fn flat_photo(flat: [Str]) -> Text { xmp(bag("dc:subject", flat)) }
+
+test "a bare word that only ends a former path is asked about" with scenarios {
+  with_tool(() => {
+    write_file("tree.txt", releases)
+    write_file("s/a.xmp", flat_photo(["Release", "Web", "Yes"]))
+    expect run_command("tree.txt s") == CommandResult {
+      exit_code: 1,
+      stdout: """
+        Not in the vocabulary, and kept:
+          "Release" in 1 sidecar
+          "Web" in 1 sidecar
+        To review, and left as it is:
+          The bare keyword "Yes" could be "Permissions|Print allowed" or a leftover from another path.
+            s/a.xmp
+        1 sidecar: 0 would change, 1 to review, 0 failed.
+
+        """,
+    }
+  })
+}
+
+test "a `was:` line with the word alone claims it" with scenarios {
+  with_tool(() => {
+    write_file("tree.txt", releases.replace("Print\n", "Print\n\t\twas: Print\n") + "\t\twas: Yes")
+    write_file("s/a.xmp", flat_photo(["Print", "Yes"]))
+    expect run_command("tree.txt s") == CommandResult {
+      stdout: """
+        s/a.xmp
+          + path Products|Print
+          + path Permissions|Print allowed
+          - flat Yes
+          + flat Products
+          + flat Print allowed
+        1 sidecar: 1 would change, 0 to review, 0 failed.
+        Nothing was saved. To save, add --apply.
+
+        """,
+    }
+  })
+}
+
 test "a keyword can't steer the terminal" with scenarios {
   with_tool(() => {
     write_file("b.xmp", photo([], ["\u{1b}[2J"]))

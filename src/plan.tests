@@ -117,6 +117,18 @@ test "a bare word that fits two branches is left and asked about, whatever else 
   expect photo.asked() == [(Doubt.ambiguous_word, "Wrap")]
 }
 
+test "the end of a former path is left and asked about, whatever else the photo has" {
+  photo = each(
+    Photo { flat: "Release, Web, Yes" },
+    Photo { flat: "Release, Print, Yes" },
+    Photo { paths: "Yes", flat: "Yes" },
+    Photo { paths: "Permissions|Print allowed", flat: "Permissions, Print allowed, Yes" },
+  )
+
+  expect photo.updated() == photo
+  expect photo.plan().questions.map(question => question.text) == ["Yes"]
+}
+
 test "a word that a path accounts for isn't bare" {
   photo = each(Photo { paths: "Props|Wrap", flat: "Wrap" }, Photo { flat: "Wrap, Knit" })
   expect photo.asked().is_empty()
