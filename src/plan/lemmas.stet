@@ -48,6 +48,25 @@ pub proof fn flat_list_is_in_step(
   }
 }
 
+// A path that the photo didn't have comes from a longer path, or from a loose word that shows which
+// keyword it means.
+pub proof fn no_keyword_comes_from_a_leftover(
+  vocabulary: Vocabulary,
+  paths: [List<Word>],
+  flat: [Word],
+) {
+  require Plan(vocabulary, paths, flat) returns _
+  claim every new in Plan(vocabulary, paths, flat).paths {
+    paths.has(new)
+      or paths.any(path => path.size > 1 and becomes(vocabulary, path, new))
+      or any keyword in vocabulary.keywords {
+        keyword.path == new
+          and (flat.any(word => vouches_for(word, keyword))
+            or paths.any(path => path is [word] and vouches_for(word, keyword)))
+      }
+  }
+}
+
 // Planning again from the updated lists adds and removes no path and no word. A photo has up to two
 // flat lists.
 pub proof fn second_plan_changes_nothing(

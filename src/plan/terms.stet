@@ -92,6 +92,13 @@ spec fn is_for_bare_word(
   }
 }
 
+// The word is enough, by itself, to show that a photo has this keyword.
+spec fn vouches_for(word: Word, keyword: Keyword) -> Bool {
+  keyword.former_paths.any(former => former is [name] and name.key == word.key)
+    or (keyword.path.last() is some(name) and name.key == word.key)
+    or has_key(keyword.synonyms, word.key)
+}
+
 // One of the flat words can mean nothing but the keyword that has this path.
 spec fn is_certain(vocabulary: Vocabulary, flat: [Word], path: [Word]) -> Bool {
   any id, keyword in vocabulary.keywords {
