@@ -5,9 +5,6 @@
   `was: Release|Print|Yes` and a keyword `Products|Print`, a photo that has only the flat words
   `Release, Print, Yes` is given `Products|Print`, with no question. Asking would be safer, but would
   also hold up a parent that really did move.
-- Should a former path's last word count outside that path? It does, so a bare `Yes` becomes
-  `Print allowed` even beside `Release, Web`, unless `Release|Web|Yes` is listed too. `Permissions|Yes`
-  does as well. The alternative is to ask about both.
 - Should an old parent go if no path moves it? If a photo has `Newborn` as a path of its own beside
   `Newborn|Posing`, or has only flat words, `Newborn` stays and is listed as not in the vocabulary.
   If the vocabulary has `Sessions|Newborn`, it's given that.
@@ -35,13 +32,16 @@
    moved.
 6. Running it a second time changes nothing.
 7. A preview writes nothing, and a crash never leaves half a sidecar.
+8. No photo gets a keyword from a loose word that my vocabulary shows may be a leftover, unless a
+   `was:` line claims that word alone.
 
 ## Other rules
 - A path that's in the vocabulary means itself. Failing that, a `was:` line that has the whole path
   wins over a renamed parent or a synonym.
 - A path's first word that isn't a top-level keyword any more has every meaning that it would have as
   a bare word, until a later word tells them apart.
-- The last word of a former path also counts as a former name. Its other words don't.
+- In a longer path, such as `Permissions|Yes`, the last word of a former path also counts as a former
+  name. Its other words don't.
 - A flat word isn't bare if it's on one of the photo's paths, before or after the update, or is a
   synonym of a keyword on one. So `Wrap` isn't asked about once `Knit` has brought `Props|Wrap|Knit`.
 - An old parent's synonym goes with it. If the synonym fits another keyword too, it stays and is asked

@@ -9,6 +9,7 @@ Props
 	Wrap
 	Baskets
 		was: Containers|Basket
+		was: Basket
 [Permissions]
 	Print allowed
 		was: Release|Print|Yes

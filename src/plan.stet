@@ -2,10 +2,10 @@
 part plan/terms, plan/lemmas
 
 import ./outline { Keyword }
-import ./vocabulary { Id, Vocabulary, goes_by, runs_through }
+import ./vocabulary { Id, Vocabulary, goes_by, is_at, runs_through }
 import ./words { Word }
 
-pub type Doubt = ambiguous_word | ambiguous_path | stray_path
+pub type Doubt = ambiguous_word | leftover_word | ambiguous_path | leftover_path | stray_path
 
 // Something that was left as it is, for the photographer to decide.
 pub data Question { doubt: Doubt, text: Text, candidates: List<Id> }
@@ -37,20 +37,20 @@ pub fn Plan.new(vocabulary: Vocabulary, paths: [List<Word>], flat: [Word]) -> Pl
       and every new in result.paths { paths.has(new) }
   }
 
-  // A bare keyword that has just one meaning is given it.
+  // A bare keyword that has just one meaning is given it, unless it may be a leftover.
   claim every word in flat {
     every id, keyword in vocabulary.keywords {
-      if vocabulary.is_only_meaning(word, id) and not is_needed(vocabulary, paths, word.key) {
+      if vocabulary.is_sure_meaning(word, id) and not is_needed(vocabulary, paths, word.key) {
         is_tagged(result.paths, keyword)
       }
     }
   }
 
-  // A flat word that no path needs goes if it was on an old path or has exactly one meaning.
+  // A flat word goes if the paths stand in for it, and none of them needs it.
   claim every word in flat {
     result.obsolete.has(word.key)
       == (not is_needed(vocabulary, result.paths, word.key)
-        and (is_on(paths, word.key) or has_one_meaning(vocabulary, word)))
+        and is_replaceable(vocabulary, paths, word))
   }
 
   // The names for the flat lists are just those of the keywords on the paths, apart from headings.
@@ -92,21 +92,22 @@ pub fn Plan.new(vocabulary: Vocabulary, paths: [List<Word>], flat: [Word]) -> Pl
   explained = keys_explained_by(vocabulary, paths)
   bare = flat.filter(word => not explained.has(word.key))
   prove if is_settled(vocabulary, paths, flat) {
-    every word in bare { not has_one_meaning(vocabulary, word) }
+    every word in bare { not has_sure_meaning(vocabulary, word) }
   }
 
   new_paths = with_paths_for_bare(vocabulary, bare, moved)
   needed = keys_explained_by(vocabulary, new_paths)
+  obsolete = obsolete_keys(vocabulary, flat, old_keys, explained, needed)
   var review = Review {}
   review.add_paths(vocabulary, paths)
 
   // An old parent's synonym that fits another keyword too may have been meant as that one.
   review.add_words(
     vocabulary,
-    flat.filter(word => not old_keys.has(word.key) and not needed.has(word.key)),
+    flat.filter(word => not obsolete.has(word.key) and not needed.has(word.key)),
   )
   Plan {
-    obsolete: obsolete_keys(vocabulary, flat, old_keys, needed),
+    obsolete,
     names: names_on(vocabulary, new_paths),
     paths: new_paths,
     questions: take review.questions,
@@ -163,6 +164,12 @@ fn only_fit(vocabulary: Vocabulary, word: Word) -> Id? {
   if vocabulary.fits(word) is [id] { id } else { none }
 }
 
+fn sure_fit(vocabulary: Vocabulary, word: Word) -> Id? {
+  claim every id: Id { (result == id) == vocabulary.is_sure_meaning(word, id) }
+
+  if vocabulary.doubtful_fit(word) is not none { none } else { only_fit(vocabulary, word) }
+}
+
 // A keyword that another path already runs through doesn't get a path of its own.
 fn with_paths_for_bare(
   vocabulary: Vocabulary,
@@ -173,11 +180,11 @@ fn with_paths_for_bare(
   claim every path in result { moved.has(path) or is_certain(vocabulary, bare, path) }
   claim every word in bare {
     every id, keyword in vocabulary.keywords {
-      if vocabulary.is_only_meaning(word, id) { is_tagged(result, keyword) }
+      if vocabulary.is_sure_meaning(word, id) { is_tagged(result, keyword) }
     }
   }
 
-  assigned = bare.filter_map(word => only_fit(vocabulary, word))
+  assigned = bare.filter_map(word => sure_fit(vocabulary, word))
   implied = implied_keywords(vocabulary, moved, assigned)
   added = assigned.filter(id => not implied.has(id)).map(id => vocabulary.keywords[id].path)
   prove every path in added { is_certain(vocabulary, bare, path) }
@@ -218,16 +225,23 @@ fn obsolete_keys(
   vocabulary: Vocabulary,
   flat: [Word],
   old_keys: Set<Text>,
+  explained: Set<Text>,
   needed: Set<Text>,
 ) -> Set<Text> {
   claim every key in result { not needed.has(key) }
   claim every word in flat {
     result.has(word.key)
       == (not needed.has(word.key)
-        and (old_keys.has(word.key) or has_one_meaning(vocabulary, word)))
+        and (old_keys.has(word.key)
+          or has_sure_meaning(vocabulary, word)
+          or (explained.has(word.key) and has_one_meaning(vocabulary, word))))
   }
 
-  replaced = flat.filter(word => old_keys.has(word.key) or only_fit(vocabulary, word) is not none)
+  replaced = flat.filter(
+    word => old_keys.has(word.key)
+      or sure_fit(vocabulary, word) is not none
+      or (explained.has(word.key) and only_fit(vocabulary, word) is not none)
+  )
   Set.of(words.keys(replaced.filter(word => not needed.has(word.key))))
 }
 
@@ -303,7 +317,7 @@ fn Review.add_paths(edit self, vocabulary: Vocabulary, paths: [List<Word>]) {
 fn Review.add_words(edit self, vocabulary: Vocabulary, bare: [Word]) {
   claim every question in old @questions { @questions.has(question) }
   claim every word in bare {
-    if is_ambiguous(vocabulary, word) {
+    if is_unclear(vocabulary, word) {
       @questions.any(question => asks_about_word(vocabulary, question, word))
     }
   }
@@ -311,7 +325,7 @@ fn Review.add_words(edit self, vocabulary: Vocabulary, bare: [Word]) {
   claim every question in @questions {
     (old @questions).has(question)
       or bare.any(
-        word => is_ambiguous(vocabulary, word) and asks_about_word(vocabulary, question, word)
+        word => is_unclear(vocabulary, word) and asks_about_word(vocabulary, question, word)
       )
   }
 
@@ -332,13 +346,14 @@ fn Review.add_path(edit self, vocabulary: Vocabulary, path: [Word]) {
     :found(_, []) => {}
     :found(id, rest) => @unknown.push(words.path_text(vocabulary.keywords[id].path + rest))
     :unknown => @unknown.push(text)
+    :leftover(id) => @questions.push(Question { doubt: :leftover_path, text, candidates: [id] })
     :stray(candidates) => @questions.push(Question { doubt: :stray_path, text, candidates })
     :ambiguous(candidates) => @questions.push(Question { doubt: :ambiguous_path, text, candidates })
   }
 }
 
 fn Review.add_word(edit self, vocabulary: Vocabulary, word: Word) {
-  claim if is_ambiguous(vocabulary, word) {
+  claim if is_unclear(vocabulary, word) {
     @questions.last() is some(question)
       and asks_about_word(vocabulary, question, word)
       and @questions == old @questions + [question]
@@ -350,5 +365,7 @@ fn Review.add_word(edit self, vocabulary: Vocabulary, word: Word) {
   if candidates.is_empty() { @unknown.push(word.text) }
   if candidates.size > 1 {
     @questions.push(Question { doubt: :ambiguous_word, text: word.text, candidates })
+  } else if vocabulary.doubtful_fit(word) is not none {
+    @questions.push(Question { doubt: :leftover_word, text: word.text, candidates })
   }
 }

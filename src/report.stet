@@ -109,9 +109,12 @@ fn wording(question: Question, vocabulary: Vocabulary) -> Text {
   choices = question.candidates
     .map(id => "\"{words.path_text(vocabulary.keywords[id].path)}\"")
     .join(" or ")
+  leftover = "a leftover from another path"
   match question.doubt {
     :ambiguous_word => "The bare keyword \"{question.text}\" could be {choices}."
+    :leftover_word => "The bare keyword \"{question.text}\" could be {choices} or {leftover}."
     :ambiguous_path => "The path \"{question.text}\" could be {choices}."
+    :leftover_path => "The path \"{question.text}\" could be {choices} or {leftover}."
     :stray_path => "The path \"{question.text}\" resembles {choices}, but no `was:` line moves it."
   }
 }

@@ -14,6 +14,7 @@ pub const studio = """
       Knit
     Baskets
       was: Containers|Basket
+      was: Basket
       Wicker
   Permissions
     Print allowed

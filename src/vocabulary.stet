@@ -23,9 +23,11 @@ pub type Vocabulary {
 
 // A keyword goes by its name, its synonyms and the last word of each former path.
 pub spec fn goes_by(keyword: Keyword, key: Str) -> Bool {
-  ends_in(keyword.path, key)
-    or keyword.synonyms.any(word => word.key == key)
-    or keyword.former_paths.any(path => ends_in(path, key))
+  is_called(keyword, key) or keyword.former_paths.any(path => ends_in(path, key))
+}
+
+spec fn is_called(keyword: Keyword, key: Str) -> Bool {
+  ends_in(keyword.path, key) or keyword.synonyms.any(word => word.key == key)
 }
 
 spec fn ends_in(path: [Word], key: Str) -> Bool { path.last() is some(word) and word.key == key }
@@ -34,6 +36,21 @@ spec fn ends_in(path: [Word], key: Str) -> Bool { path.last() is some(word) and 
 pub spec fn Vocabulary.is_only_meaning(self, word: Word, id: Int) -> Bool {
   0 <= id < @keywords.size
     and every other, keyword in @keywords { goes_by(keyword, word.key) == (other == id) }
+}
+
+// The word fits just one keyword, but on its own it may be left over from another path. A `was:`
+// line with the word alone says that it isn't.
+pub spec fn Vocabulary.may_be_leftover(self, word: Word) -> Bool {
+  any id, keyword in @keywords {
+    @is_only_meaning(word, id)
+      and not keyword.former_paths.any(former => former is [name] and name.key == word.key)
+      and not is_called(keyword, word.key)
+  }
+}
+
+// Even with no path around it, the word is taken for this keyword.
+pub spec fn Vocabulary.is_sure_meaning(self, word: Word, id: Int) -> Bool {
+  @is_only_meaning(word, id) and not @may_be_leftover(word)
 }
 
 // No keyword goes by the word.
@@ -72,11 +89,19 @@ pub spec fn Vocabulary.could_mean(self, keys: [Text], id: Int, is_bare: Bool) ->
     and @could_mean(keys[..keys.size - 1], parent, is_bare)
 }
 
+// A path of one word is as bare as a flat word, unless it's a top-level keyword.
+pub spec fn Vocabulary.is_leftover_path(self, path: [Word]) -> Bool {
+  path is [word]
+    and @may_be_leftover(word)
+    and not @keywords.any(keyword => is_at(keyword, keys_in(path)))
+}
+
 // The path's first `known` words can mean nothing but this keyword, and the vocabulary has none of
 // the words after them.
 pub spec fn Vocabulary.leads_to(self, path: [Word], known: Int, id: Int) -> Bool {
   1 <= known <= path.size
     and 0 <= id < @keywords.size
+    and not @is_leftover_path(path)
     and (every at in known..path.size { @lacks(path[at]) })
     and every other in 0..@keywords.size {
       @could_mean(keys_in(path)[..known], other, path.size == 1) == (other == id)
@@ -149,6 +174,18 @@ pub fn Vocabulary.fits(self, word: Word) -> List<Id> {
   @by_word.get(word.key) else []
 }
 
+// Returns the one keyword that a bare word fits, if the word may be a leftover from another path.
+pub fn Vocabulary.doubtful_fit(self, word: Word) -> Id? {
+  claim (result is not none) == @may_be_leftover(word)
+  claim if result is some(id) { @is_only_meaning(word, id) }
+
+  [id] = @fits(word) else return none
+  keyword = @keywords[id]
+  if keyword.former_paths.any(former => former is [name] and name.key == word.key) { return none }
+  is_named = keyword.name().key == word.key or keyword.synonyms.any(other => other.key == word.key)
+  if is_named { none } else { id }
+}
+
 // Returns the keywords that a path runs through as it stands, from the top down.
 pub fn Vocabulary.lineage(self, path: [Word]) -> List<Id> {
   claim every id: Id {
@@ -203,15 +240,17 @@ pub type Placement =
   | found(Id, List<Word>)
   // It could be any of these keywords.
   | ambiguous(List<Id>)
+  // Its one word fits this keyword, but may be a leftover from another path.
+  | leftover(Id)
   // One of its words belongs to these keywords, but nothing says that the path moved there.
   | stray(List<Id>)
   | unknown
 
 pub fn Vocabulary.place(self, path: [Word]) -> Placement {
   // A path of one word is never assigned by guesswork. It's already a top-level keyword, or else it
-  // has only one meaning.
+  // has only one meaning and can't be a leftover.
   claim if path is [word] and result is :found(id, _) {
-    @is_only_meaning(word, id) or (@keywords[id].path is [name] and name.key == word.key)
+    @is_sure_meaning(word, id) or (@keywords[id].path is [name] and name.key == word.key)
   }
 
   // A path is found if, and only if, the vocabulary leads it to just one keyword.
@@ -230,9 +269,13 @@ pub fn Vocabulary.place(self, path: [Word]) -> Placement {
   // Any other is asked about, unless the vocabulary has none of its words.
   claim (result is :unknown) == every word in path { @lacks(word) }
 
+  keys = words.keys(path)
+  if path is [word] and not @by_path.has(keys) and @doubtful_fit(word) is some(id) {
+    return :leftover(id)
+  }
+
   // Follow the path as far as the vocabulary knows it. A former path can pick up the trail again
   // after words that are gone.
-  keys = words.keys(path)
   var reached = List<Id>(), meanings = List<Id>(), known = 0
   for done in 0..path.size {
     invariant 0 <= known <= done and (known == 0) == meanings.is_empty()

@@ -9,6 +9,7 @@ fn placed(path: Str, text: Str = studio) -> Text {
   match vocabulary.place(words.split_path(path)) {
     :found(id, rest) => words.path_text(vocabulary.keywords[id].path + rest)
     :ambiguous(ids) => "ambiguous: {vocabulary.listed(ids)}"
+    :leftover(id) => "leftover: {vocabulary.listed([id])}"
     :stray(ids) => "stray: {vocabulary.listed(ids)}"
     :unknown => "unknown"
   }
@@ -44,6 +45,17 @@ test "a path of one word is a bare keyword" {
   expect placed("Wicker") == "Props|Baskets|Wicker"
   expect placed("Wrap") == "ambiguous: Poses|Swaddled, Props|Wrap"
   expect placed("Wrap", "Cloth\n  \{wrap}\nProps\n  Wrap") == "ambiguous: Cloth, Props|Wrap"
+}
+
+test "the end of a former path needs a parent, or to be one of the keyword's names" {
+  expect placed("Yes") == "leftover: Permissions|Print allowed"
+  expect placed("Permissions|Yes") == "Permissions|Print allowed"
+  expect placed("Posing") == "leftover: Poses"
+  expect placed("Posing|Froggy") == "Poses|Froggy"
+
+  text = "Props\n  Baskets\n    was: Old|Basket\n    was: Old|Baskets\n"
+  expect placed("Baskets", text) == "Props|Baskets"
+  expect placed("Basket", text + each("    \{basket}", "    was: BASKET")) == "Props|Baskets"
 }
 
 test "a first word that fits two branches needs a later word to settle it" {

@@ -26,16 +26,16 @@ pub proof fn flat_list_is_in_step(
 
   // An old parent goes if, and only if, no remaining path needs it. So does a former name.
   claim every word in list {
-    if is_on(paths, word.key) or has_one_meaning(vocabulary, word) {
+    if is_replaceable(vocabulary, paths, word) {
       has_key(new, word.key) == is_needed(vocabulary, plan.paths, word.key)
     }
   }
 
   claim every word in new {
-    if has_one_meaning(vocabulary, word) { is_needed(vocabulary, plan.paths, word.key) }
+    if has_sure_meaning(vocabulary, word) { is_needed(vocabulary, plan.paths, word.key) }
   }
 
-  // A bare keyword that fits two branches stays as it is.
+  // A bare keyword that fits two branches, or may be a leftover, stays as it is.
   claim every word in list {
     if is_in_doubt(vocabulary, paths, plan.paths, word) { new.has(word) }
   }
@@ -64,6 +64,26 @@ pub proof fn no_keyword_comes_from_a_leftover(
           and (flat.any(word => vouches_for(word, keyword))
             or paths.any(path => path is [word] and vouches_for(word, keyword)))
       }
+  }
+
+  prove every word in flat {
+    every id, keyword in vocabulary.keywords {
+      if vocabulary.is_sure_meaning(word, id) { vouches_for(word, keyword) }
+    }
+  }
+
+  prove every path in paths {
+    every id, keyword in vocabulary.keywords {
+      if path is [word] and vocabulary.leads_to(path, 1, id) {
+        is_at(keyword, words.keys_in(path)) or vocabulary.is_sure_meaning(word, id)
+      }
+    }
+  }
+
+  prove every path in paths {
+    every id, keyword in vocabulary.keywords {
+      if path is [word] and vocabulary.leads_to(path, 1, id) { vouches_for(word, keyword) }
+    }
   }
 }
 

@@ -27,6 +27,18 @@ spec fn has_one_meaning(vocabulary: Vocabulary, word: Word) -> Bool {
   any id in 0..vocabulary.keywords.size { vocabulary.is_only_meaning(word, id) }
 }
 
+spec fn has_sure_meaning(vocabulary: Vocabulary, word: Word) -> Bool {
+  has_one_meaning(vocabulary, word) and not vocabulary.may_be_leftover(word)
+}
+
+// The flat word is on an old path, is a bare keyword that's assigned, or is an old path's synonym
+// that fits nothing else.
+spec fn is_replaceable(vocabulary: Vocabulary, paths: [List<Word>], word: Word) -> Bool {
+  is_on(paths, word.key)
+    or has_sure_meaning(vocabulary, word)
+    or (is_needed(vocabulary, paths, word.key) and has_one_meaning(vocabulary, word))
+}
+
 spec fn leads_nowhere(vocabulary: Vocabulary, path: [Word]) -> Bool {
   every known in 1..=path.size {
     every id in 0..vocabulary.keywords.size { not vocabulary.leads_to(path, known, id) }
@@ -43,7 +55,8 @@ spec fn becomes(vocabulary: Vocabulary, path: [Word], new: [Word]) -> Bool {
   }
 }
 
-// A flat word that fits two keywords, that's on no old path and that no new path needs.
+// A flat word that no new path needs. It fits two keywords and is on no old path, or else it's bare
+// and may be a leftover.
 spec fn is_in_doubt(
   vocabulary: Vocabulary,
   paths: [List<Word>],
@@ -52,7 +65,12 @@ spec fn is_in_doubt(
 ) -> Bool {
   not is_on(paths, word.key)
     and not is_needed(vocabulary, new_paths, word.key)
-    and is_ambiguous(vocabulary, word)
+    and (is_ambiguous(vocabulary, word)
+      or (vocabulary.may_be_leftover(word) and not is_needed(vocabulary, paths, word.key)))
+}
+
+spec fn is_unclear(vocabulary: Vocabulary, word: Word) -> Bool {
+  is_ambiguous(vocabulary, word) or vocabulary.may_be_leftover(word)
 }
 
 spec fn is_ambiguous(vocabulary: Vocabulary, word: Word) -> Bool {
@@ -61,7 +79,8 @@ spec fn is_ambiguous(vocabulary: Vocabulary, word: Word) -> Bool {
 
 // The question names the word, and offers every keyword that goes by it.
 spec fn asks_about_word(vocabulary: Vocabulary, question: Question, word: Word) -> Bool {
-  question.doubt is :ambiguous_word and question.text == word.text and every id: Id {
+  doubt: Doubt = if is_ambiguous(vocabulary, word) { :ambiguous_word } else { :leftover_word }
+  question.doubt == doubt and question.text == word.text and every id: Id {
     question.candidates.has(id)
       == (id < vocabulary.keywords.size and goes_by(vocabulary.keywords[id], word.key))
   }
@@ -73,7 +92,8 @@ spec fn is_doubtful(vocabulary: Vocabulary, path: [Word]) -> Bool {
 }
 
 spec fn asks_about_path(question: Question, path: [Word]) -> Bool {
-  question.doubt is not :ambiguous_word and question.text == path.map(word => word.text).join("|")
+  question.doubt is :ambiguous_path | :leftover_path | :stray_path
+    and question.text == path.map(word => word.text).join("|")
 }
 
 // A flat word that isn't there because of one of the photo's paths can mean nothing but the keyword
@@ -87,7 +107,7 @@ spec fn is_for_bare_word(
   any id, keyword in vocabulary.keywords {
     keyword.path == new
       and flat.any(
-        word => vocabulary.is_only_meaning(word, id) and not is_needed(vocabulary, paths, word.key)
+        word => vocabulary.is_sure_meaning(word, id) and not is_needed(vocabulary, paths, word.key)
       )
   }
 }
@@ -102,7 +122,7 @@ spec fn vouches_for(word: Word, keyword: Keyword) -> Bool {
 // One of the flat words can mean nothing but the keyword that has this path.
 spec fn is_certain(vocabulary: Vocabulary, flat: [Word], path: [Word]) -> Bool {
   any id, keyword in vocabulary.keywords {
-    keyword.path == path and flat.any(word => vocabulary.is_only_meaning(word, id))
+    keyword.path == path and flat.any(word => vocabulary.is_sure_meaning(word, id))
   }
 }
 
@@ -121,6 +141,6 @@ spec fn is_implied(vocabulary: Vocabulary, moved: [List<Word>], assigned: [Id], 
 // No path has anywhere else to go, and no flat word is waiting for a path.
 spec fn is_settled(vocabulary: Vocabulary, paths: [List<Word>], flat: [Word]) -> Bool {
   (every path in paths { becomes(vocabulary, path, path) }) and every word in flat {
-    if has_one_meaning(vocabulary, word) { is_needed(vocabulary, paths, word.key) }
+    if has_sure_meaning(vocabulary, word) { is_needed(vocabulary, paths, word.key) }
   }
 }
