@@ -196,6 +196,159 @@ test "a bare word that only ends a former path is asked about" with scenarios {
   })
 }
 
+test "a bare word that was a parent somewhere else is asked about on every run" with scenarios {
+  with_tool(() => {
+    flat = ["Release", "Print", "Yes"]
+    write_file("tree.txt", releases)
+    write_file("s/a.xmp", flat_photo(flat))
+    write_file("s/b.xmp", photo(["Release|Print|Yes"], flat))
+    changes = """
+      s/b.xmp
+        - path Release|Print|Yes
+        + path Permissions|Print allowed
+        - flat Release
+        - flat Print
+        - flat Yes
+        + flat Print allowed
+
+      """
+    review = """
+      Not in the vocabulary, and kept:
+        "Release" in 1 sidecar
+      To review, and left as it is:
+        The bare keyword "Print" could be "Products|Print" or a leftover from another path.
+          s/a.xmp
+        The bare keyword "Yes" could be "Permissions|Print allowed" or a leftover from another path.
+          s/a.xmp
+
+      """
+    expect run_command("tree.txt s --apply") == CommandResult {
+      exit_code: 1,
+      stdout: "{changes}{review}2 sidecars: 1 changed, 1 to review, 0 failed.\n",
+    }
+
+    expect run_command("tree.txt s --apply") == CommandResult {
+      exit_code: 1,
+      stdout: "{review}2 sidecars: 0 changed, 1 to review, 0 failed.\n",
+    }
+
+    expect read_file("s/a.xmp") == flat_photo(flat)
+  })
+}
+
+test "a path of one word may be a leftover too, and a longer one moves" with scenarios {
+  with_tool(() => {
+    write_file("tree.txt", releases)
+    write_file("s/a.xmp", photo(["Yes"], ["Yes"]))
+    write_file("s/b.xmp", photo(["print"], ["print"]))
+    write_file("s/c.xmp", photo(["Permissions|Yes"], ["Yes"]))
+    expect run_command("tree.txt s") == CommandResult {
+      exit_code: 1,
+      stdout: """
+        s/c.xmp
+          - path Permissions|Yes
+          + path Permissions|Print allowed
+          - flat Yes
+          + flat Print allowed
+        To review, and left as it is:
+          The path "Yes" could be "Permissions|Print allowed" or a leftover from another path.
+            s/a.xmp
+          The path "print" could be "Products|Print" or a leftover from another path.
+            s/b.xmp
+        3 sidecars: 1 would change, 2 to review, 0 failed.
+        Nothing was saved. To save, add --apply.
+
+        """,
+    }
+  })
+}
+
+test "an old parent is assigned if its old path leads to the same keyword" with scenarios {
+  with_tool(() => {
+    write_file(
+      "tree.txt",
+      """
+        Props
+          Baskets
+        Wardrobe
+          Hats
+            was: Props|Hats
+            Bonnet
+              was: Props|Hats|Cap
+        """,
+    )
+    write_file("s/a.xmp", flat_photo(["Props"]))
+    write_file("s/b.xmp", flat_photo(["Hats"]))
+    write_file("s/c.xmp", flat_photo(["Hats", "Cap"]))
+    expect run_command("tree.txt s") == CommandResult {
+      exit_code: 1,
+      stdout: """
+        s/a.xmp
+          + path Props
+        s/b.xmp
+          + path Wardrobe|Hats
+          + flat Wardrobe
+        s/c.xmp
+          + path Wardrobe|Hats
+          + flat Wardrobe
+        To review, and left as it is:
+          The bare keyword "Cap" could be "Wardrobe|Hats|Bonnet" or a leftover from another path.
+            s/c.xmp
+        3 sidecars: 3 would change, 1 to review, 0 failed.
+        Nothing was saved. To save, add --apply.
+
+        """,
+    }
+  })
+}
+
+test "a former path's first word doesn't lead below the top level" with scenarios {
+  with_tool(() => {
+    write_file("tree.txt", "Sessions\n\tNewborn\nPoses\n\twas: Newborn|Posing\n\tFroggy\n")
+    write_file("s/a.xmp", flat_photo(["Newborn", "Posing", "Froggy"]))
+    write_file("s/b.xmp", photo(["Sessions|Newborn"], ["Sessions", "Newborn"]))
+    expect run_command("tree.txt s") == CommandResult {
+      exit_code: 1,
+      stdout: """
+        s/a.xmp
+          + path Poses|Froggy
+          + flat Poses
+        To review, and left as it is:
+          The bare keyword "Newborn" could be "Sessions|Newborn" or a leftover from another path.
+            s/a.xmp
+          The bare keyword "Posing" could be "Poses" or a leftover from another path.
+            s/a.xmp
+        2 sidecars: 1 would change, 1 to review, 0 failed.
+        Nothing was saved. To save, add --apply.
+
+        """,
+    }
+  })
+}
+
+test "a leftover that a new path needs isn't asked about, and two fits are as before"
+    with scenarios {
+  with_tool(() => {
+    web = "\tWeb allowed\n\t\twas: Release|Web|Yes\n"
+    write_file("tree.txt", releases.replace("Print\n", "Print\n\t\tCanvas\n") + web)
+    write_file("s/a.xmp", flat_photo(["Print", "Canvas", "Yes"]))
+    expect run_command("tree.txt s") == CommandResult {
+      exit_code: 1,
+      stdout: """
+        s/a.xmp
+          + path Products|Print|Canvas
+          + flat Products
+        To review, and left as it is:
+          The bare keyword "Yes" could be "Permissions|Print allowed" or "Permissions|Web allowed".
+            s/a.xmp
+        1 sidecar: 1 would change, 1 to review, 0 failed.
+        Nothing was saved. To save, add --apply.
+
+        """,
+    }
+  })
+}
+
 test "a `was:` line with the word alone claims it" with scenarios {
   with_tool(() => {
     write_file("tree.txt", releases.replace("Print\n", "Print\n\t\twas: Print\n") + "\t\twas: Yes")
