@@ -48,8 +48,8 @@ pub proof fn flat_list_is_in_step(
   }
 }
 
-// A path that the photo didn't have comes from a longer path, or from a loose word that shows which
-// keyword it means.
+// A path that the photo didn't have comes from a longer path, from the same path in another
+// spelling, or from a loose word that shows which keyword it means.
 pub proof fn no_keyword_comes_from_a_leftover(
   vocabulary: Vocabulary,
   paths: [List<Word>],
@@ -59,17 +59,16 @@ pub proof fn no_keyword_comes_from_a_leftover(
   claim every new in Plan(vocabulary, paths, flat).paths {
     paths.has(new)
       or paths.any(path => path.size > 1 and becomes(vocabulary, path, new))
-      or any keyword in vocabulary.keywords {
+      or any id, keyword in vocabulary.keywords {
         keyword.path == new
-          and (flat.any(word => vouches_for(word, keyword))
-            or paths.any(path => path is [word] and vouches_for(word, keyword)))
+          and (paths.any(path => is_at(keyword, words.keys_in(path)))
+            or paths.any(path => path is [word] and vouches_for(vocabulary, word, id))
+            or flat.any(word => vouches_for(vocabulary, word, id)))
       }
   }
 
-  prove every word in flat {
-    every id, keyword in vocabulary.keywords {
-      if vocabulary.is_sure_meaning(word, id) { vouches_for(word, keyword) }
-    }
+  prove every word: Word, id: Id {
+    if vocabulary.is_sure_meaning(word, id) { vouches_for(vocabulary, word, id) }
   }
 
   prove every path in paths {
@@ -77,12 +76,6 @@ pub proof fn no_keyword_comes_from_a_leftover(
       if path is [word] and vocabulary.leads_to(path, 1, id) {
         is_at(keyword, words.keys_in(path)) or vocabulary.is_sure_meaning(word, id)
       }
-    }
-  }
-
-  prove every path in paths {
-    every id, keyword in vocabulary.keywords {
-      if path is [word] and vocabulary.leads_to(path, 1, id) { vouches_for(word, keyword) }
     }
   }
 }

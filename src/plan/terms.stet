@@ -112,11 +112,18 @@ spec fn is_for_bare_word(
   }
 }
 
-// The word is enough, by itself, to show that a photo has this keyword.
-spec fn vouches_for(word: Word, keyword: Keyword) -> Bool {
-  keyword.former_paths.any(former => former is [name] and name.key == word.key)
-    or (keyword.path.last() is some(name) and name.key == word.key)
-    or has_key(keyword.synonyms, word.key)
+// The word is enough, by itself, to show that a photo has this keyword. A `was:` line has it alone,
+// or else it's the name or a synonym, and each former path that could have left it behind passes
+// this keyword anyway.
+spec fn vouches_for(vocabulary: Vocabulary, word: Word, id: Int) -> Bool {
+  keyword = vocabulary.keywords.get(id) else return false
+  if keyword.former_paths.any(former => former is [name] and name.key == word.key) { return true }
+  is_name = keyword.path.last() is some(name) and name.key == word.key
+  (is_name or has_key(keyword.synonyms, word.key)) and every other in vocabulary.keywords {
+    every former in other.former_paths {
+      if has_key(former, word.key) { vocabulary.passes(former, id) }
+    }
+  }
 }
 
 // One of the flat words can mean nothing but the keyword that has this path.
