@@ -1,10 +1,6 @@
 # Notes
 
 ## Open questions
-- Should a bare word be asked about if it was also a parent on a former path? With
-  `was: Release|Print|Yes` and a keyword `Products|Print`, a photo that has only the flat words
-  `Release, Print, Yes` is given `Products|Print`, with no question. Asking would be safer, but would
-  also hold up a parent that really did move.
 - Should an old parent go if no path moves it? If a photo has `Newborn` as a path of its own beside
   `Newborn|Posing`, or has only flat words, `Newborn` stays and is listed as not in the vocabulary.
   If the vocabulary has `Sessions|Newborn`, it's given that.

@@ -69,10 +69,22 @@ Indent with tabs or spaces. You can start from Lightroom's exported keyword list
 - `[Permissions]` is a heading. It's part of paths, but isn't added to flat lists.
 - Capitals don't matter for matching, and photos get the vocabulary's spelling.
 
-A bare keyword, which is one with no path, gets the path of the one keyword that it fits. If it fits
-two, it's left and reported. So list every former path: if `Release|Web|Yes` is left out above, a bare
-`Yes` fits only `Print allowed`. A path that has the vocabulary's words in a place that the vocabulary
-doesn't explain is left and reported too.
+A bare keyword is a flat word that none of the photo's paths accounts for, or a path of one word that
+isn't a top-level keyword. It gets the path of the one keyword that it fits. If it fits two, it's left
+and reported. It's also left and reported if it may be a leftover from another path, which is so if
+either of these holds:
+
+- It fits only as the last word of a whole former path, and not by name or synonym, as `Yes` does above.
+- It's also a parent on some whole former path, and that path, cut off after the word, doesn't lead to
+  this keyword alone. A first word leads there only if the keyword is at the top level. So if the
+  vocabulary above had `Products|Print`, a bare `Print` would be asked about.
+
+The photo's other words never settle it, but a flat word that one of the new paths needs isn't asked
+about. A `was:` line with the word alone, under the keyword, overrides both. Take care with that:
+`was: Yes` claims every bare `Yes`, even one that came from `Release|Web|Yes`.
+
+A path that has the vocabulary's words in a place that the vocabulary doesn't explain is left and
+reported too.
 
 ## What's proved, and what's tested
 
@@ -87,23 +99,29 @@ say that a run never panics.
 
 **Paths**
 - Each old path has its counterpart in the new list. A path moves if, and only if, the vocabulary leads
-  it to exactly one keyword, and the words below that keyword come along. Any other stays as it is.
+  it to exactly one keyword and it isn't a bare keyword that may be a leftover. The words below that
+  keyword come along. Any other path stays as it is.
 - A current path stays, apart from its spelling. A former path of several words goes to the keyword
   that lists it, or stays if two do. No longer path changes branches on its last word alone.
-- The only other new paths are for bare keywords that fit exactly one keyword, and each of those ends up
-  on a path. A word of an old path, or a synonym of a keyword on one, isn't bare.
+- The only other new paths are for bare keywords that fit exactly one keyword and can't be leftovers,
+  and each of those ends up on a path. A word of an old path, or a synonym of a keyword on one, isn't
+  bare.
+- Unless a `was:` line has it alone, a bare keyword only gets the path of a keyword that has it as its
+  name or a synonym, and only if every former path that it's on passes through that keyword too.
 
 **Each flat list**
 - It ends up with every keyword that the photo's paths run through, apart from headings, and gains no
   other word.
 - A word of one of the photo's old paths is removed if, and only if, no remaining path needs it, as one
-  of its words or as a synonym. So is a former name or a synonym that fits just one keyword.
+  of its words or as a synonym. So is a former name or a synonym that fits just one keyword, unless
+  it's bare and may be a leftover.
 - A word that the vocabulary doesn't have is removed only if it was on a path that moved.
 
 **Questions**
 - A flat word that fits two branches stays, and is asked about with all of its meanings, unless it was on
-  one of the photo's old paths or a new one needs it. A path that has some of the vocabulary's words but
-  doesn't lead to one keyword is asked about too. Nothing else is.
+  one of the photo's old paths or a new one needs it. So does a bare one that may be a leftover, unless
+  a new path needs it. A path is asked about if it has some of the vocabulary's words but doesn't lead
+  to one keyword, or is a bare keyword that may be a leftover. Nothing else is.
 - The printed report has a line for each question of each sidecar that didn't fail. Unless the exit code
   is 3, no sidecar failed, and it's 1 exactly when there's a question.
 

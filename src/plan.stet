@@ -2,7 +2,7 @@
 part plan/terms, plan/lemmas
 
 import ./outline { Keyword }
-import ./vocabulary { Id, Vocabulary, goes_by, is_at, runs_through }
+import ./vocabulary { Id, Vocabulary, goes_by, is_at, runs_through, sure_word_is_passed }
 import ./words { Word }
 
 pub type Doubt = ambiguous_word | leftover_word | ambiguous_path | leftover_path | stray_path

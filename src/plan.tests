@@ -129,6 +129,26 @@ test "the end of a former path is left and asked about, whatever else the photo 
   expect photo.plan().questions.map(question => question.text) == ["Yes"]
 }
 
+test "a top-level keyword that was a parent elsewhere means itself only as a path" {
+  text = "Print\nAllowed\n  was: Release|Print|Yes"
+  flat = Photo { flat: "print" }
+  expect flat.updated(text) == flat
+  expect flat.plan(text).questions.map(question => question.doubt) == [Doubt.leftover_word]
+
+  tagged = Photo { paths: "print", flat: "print" }
+  expect tagged.updated(text) == Photo { paths: "Print", flat: "Print" }
+  expect tagged.plan(text).questions.is_empty()
+}
+
+test "an old parent's synonym isn't bare, so it goes even if it could be a leftover" {
+  text = synonyms + "\n    was: Old|Printable|Lapsed"
+  photo = Photo { paths: "Release|Portfolio", flat: "printable" }
+  expect photo.updated(text)
+    == Photo { paths: "Permissions|Portfolio only", flat: "Permissions, Portfolio only" }
+  expect photo.plan(text).questions.is_empty()
+  expect Photo { flat: "printable" }.updated(text) == Photo { flat: "printable" }
+}
+
 test "a word that a path accounts for isn't bare" {
   photo = each(Photo { paths: "Props|Wrap", flat: "Wrap" }, Photo { flat: "Wrap, Knit" })
   expect photo.asked().is_empty()

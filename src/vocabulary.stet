@@ -11,6 +11,8 @@ pub type Vocabulary {
   by_word: Map<Text, List<Id>> = Map(),
   // For the keys of each current path, its keyword.
   by_path: Map<List<Text>, Id> = Map(),
+  // What `find_lost_parents` returns, saved once all the keywords have been added.
+  lost_parents: Set<Text>? = none,
 }
   claim every key: Text, id: Id {
     lists(@by_word, key, id) == (id < @keywords.size and goes_by(@keywords[id], key))
@@ -19,6 +21,9 @@ pub type Vocabulary {
   claim every keys, id in @by_path { id < @keywords.size and keys_in(@keywords[id].path) == keys }
   claim every id, keyword in @keywords {
     keyword.path.size > 0 and @by_path.get(keys_in(keyword.path)) == id
+  }
+  claim if @lost_parents is some(keys) {
+    every key: Text { keys.has(key) == @is_lost_parent(key) }
   }
 
 // A keyword goes by its name, its synonyms and the last word of each former path.
@@ -44,8 +49,26 @@ pub spec fn Vocabulary.may_be_leftover(self, word: Word) -> Bool {
   any id, keyword in @keywords {
     @is_only_meaning(word, id)
       and not keyword.former_paths.any(former => former is [name] and name.key == word.key)
-      and not is_called(keyword, word.key)
+      and (not is_called(keyword, word.key) or @is_lost_parent(word.key))
   }
+}
+
+// The word is a parent on some former path which, cut off after it, doesn't lead to one keyword.
+// If it does lead to one, that keyword goes by the word.
+spec fn Vocabulary.is_lost_parent(self, key: Str) -> Bool {
+  opaque
+
+  @keywords.any(keyword => keyword.former_paths.any(former => @is_lost_on(former, key)))
+}
+
+spec fn Vocabulary.is_lost_on(self, former: [Word], key: Str) -> Bool {
+  any size in 1..former.size {
+    former[size - 1].key == key and @is_lost(keys_in(former)[..size])
+  }
+}
+
+spec fn Vocabulary.is_lost(self, keys: [Text]) -> Bool {
+  every id in 0..@keywords.size { not @can_only_mean(keys, id) }
 }
 
 // Even with no path around it, the word is taken for this keyword.
@@ -122,10 +145,14 @@ spec fn Vocabulary.can_only_mean(self, keys: [Text], id: Int) -> Bool {
 pub fn parse(text: Str) -> Vocabulary {
   var vocabulary = Vocabulary {}
   for keyword in outline.parse(text) { vocabulary.add(keyword) }
+  vocabulary.lost_parents = vocabulary.find_lost_parents()
   vocabulary
 }
 
 fn Vocabulary.add(edit self, take keyword: Keyword) {
+  proved require @lost_parents is none
+  claim @lost_parents is none
+
   keys = words.keys(keyword.path)
   if keys.is_empty() or @by_path.has(keys) { panic("the outline gives each keyword its own path") }
   index(edit @by_word, keys_of(keyword), @keywords.size)
@@ -162,6 +189,38 @@ fn keys_of(keyword: Keyword) -> List<Text> {
   words.keys([keyword.name()] + keyword.synonyms + former_names)
 }
 
+fn Vocabulary.find_lost_parents(self) -> Set<Text> {
+  claim every key: Text { result.has(key) == @is_lost_parent(key) }
+
+  formers = @keywords.flat_map(keyword => keyword.former_paths)
+  prove every key: Text {
+    @is_lost_parent(key) == formers.any(former => @is_lost_on(former, key))
+  }
+
+  Set.of(formers.flat_map(former => @lost_on(former)))
+}
+
+fn Vocabulary.lost_on(self, former: [Word]) -> List<Text> {
+  claim every key: Text { result.has(key) == @is_lost_on(former, key) }
+
+  keys = words.keys(former)
+  var lost = List<Text>(), reached = List<Id>()
+  for size in 1..former.size {
+    invariant @are_meanings(reached, keys[..size - 1], false)
+    invariant every key: Text {
+      lost.has(key) == any cut in 1..size { former[cut - 1].key == key and @is_lost(keys[..cut]) }
+    }
+
+    reached = @meanings(keys[..size], reached, is_bare: false)
+    prove reached.size < 2 or reached[0] != reached[1]
+    prove if reached is [id] { id < @keywords.size and @can_only_mean(keys[..size], id) }
+    prove @is_lost(keys[..size]) == (reached.size != 1)
+    if reached.size != 1 { lost.push(keys[size - 1]) }
+  }
+
+  lost
+}
+
 // Returns every keyword that a word could mean when nothing says which branch it's on.
 pub fn Vocabulary.fits(self, word: Word) -> List<Id> {
   claim every id: Id {
@@ -183,7 +242,8 @@ pub fn Vocabulary.doubtful_fit(self, word: Word) -> Id? {
   keyword = @keywords[id]
   if keyword.former_paths.any(former => former is [name] and name.key == word.key) { return none }
   is_named = keyword.name().key == word.key or keyword.synonyms.any(other => other.key == word.key)
-  if is_named { none } else { id }
+  lost_parents = @lost_parents else @find_lost_parents()
+  if is_named and not lost_parents.has(word.key) { none } else { id }
 }
 
 // Returns the keywords that a path runs through as it stands, from the top down.
@@ -227,6 +287,41 @@ pub fn Vocabulary.passed_by(self, path: [Word]) -> List<Id> {
   }
 
   ids
+}
+
+// If a word is taken for a keyword, and no `was:` line has it alone, then no former path that it's
+// on leads anywhere else.
+pub proof fn sure_word_is_passed(
+  vocabulary: Vocabulary,
+  word: Word,
+  id: Id,
+  owner: Keyword,
+  former: [Word],
+  at: Size,
+) {
+  require vocabulary.is_sure_meaning(word, id)
+  require not vocabulary.keywords[id].former_paths.any(
+    path => path is [name] and name.key == word.key
+  )
+  require vocabulary.keywords.has(owner) and owner.former_paths.has(former)
+  require at < former.size and former[at].key == word.key
+  claim vocabulary.passes(former, id)
+
+  spec cut = keys_in(former)[..at + 1]
+  prove not vocabulary.is_lost_parent(word.key)
+  prove not vocabulary.is_lost_on(former, word.key)
+  prove every other in 0..vocabulary.keywords.size {
+    if vocabulary.could_mean(cut, other, false) { other == id }
+  }
+
+  if at + 1 < former.size {
+    prove not vocabulary.is_lost(cut)
+  } else {
+    prove goes_by(owner, word.key)
+    prove was_at(vocabulary.keywords[id], cut)
+  }
+
+  prove vocabulary.can_only_mean(cut, id)
 }
 
 // A path passes each keyword that it runs through, so those keywords keep their synonyms.

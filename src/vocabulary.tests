@@ -58,6 +58,23 @@ test "the end of a former path needs a parent, or to be one of the keyword's nam
   expect placed("Basket", text + each("    \{basket}", "    was: BASKET")) == "Props|Baskets"
 }
 
+test "an old parent is a leftover unless every former path leads it to the same keyword" {
+  text = "Props\n  was: Stuff\n  Hats\n    \{caps}\n  Bonnet\n"
+  expect placed("Hats", text + "    was: Stuff|Hats|Frilly") == "Props|Hats"
+  expect placed("Caps", text + "    was: Stuff|Caps|Frilly") == "Props|Hats"
+  expect placed("Caps", text + "    was: Old|CAPS|Frilly") == "leftover: Props|Hats"
+  expect placed("Hats", text + "    was: Old|Caps|Frilly") == "Props|Hats"
+
+  stray = each("Hats|Frilly", "Old|Hats|Frilly", "Props|Hats|Hats|Frilly")
+  expect placed("Hats", text + "    was: Stuff|Hats|Lace\n    was: {stray}")
+    == "leftover: Props|Hats"
+}
+
+test "a `was:` line with the word alone outweighs its being an old parent" {
+  text = "Yes\n  was: Release|Print|Yes\nProducts\n  Canvas\n    was: Print"
+  expect placed("Print", text) == "Products|Canvas"
+}
+
 test "a first word that fits two branches needs a later word to settle it" {
   expect placed("Wrap|Blue") == "ambiguous: Poses|Swaddled, Props|Wrap"
   expect placed("Wrap|Knit") == "Props|Wrap|Knit"

@@ -69,6 +69,8 @@ pub proof fn no_keyword_comes_from_a_leftover(
 
   prove every word: Word, id: Id {
     if vocabulary.is_sure_meaning(word, id) { vouches_for(vocabulary, word, id) }
+  } by {
+    sure_word_vouches(vocabulary, word, id)
   }
 
   prove every path in paths {
@@ -132,6 +134,23 @@ pub proof fn second_plan_changes_nothing(
   needs_grow(vocabulary, first.paths, second.paths)
   needs_grow(vocabulary, second.paths, first.paths)
   flat_list_is_in_step(vocabulary, first.paths, new_flat, once)
+}
+
+proof fn sure_word_vouches(vocabulary: Vocabulary, word: Word, id: Id) {
+  require vocabulary.is_sure_meaning(word, id)
+  claim vouches_for(vocabulary, word, id)
+
+  if not vocabulary.keywords[id].former_paths.any(path => path is [name] and name.key == word.key) {
+    prove every owner in vocabulary.keywords {
+      every former in owner.former_paths {
+        every at in 0..former.size {
+          if former[at].key == word.key { vocabulary.passes(former, id) }
+        }
+      }
+    } by {
+      sure_word_is_passed(vocabulary, word, id, owner, former, at)
+    }
+  }
 }
 
 proof fn moved_path_stays(vocabulary: Vocabulary, path: [Word], new: [Word]) {
