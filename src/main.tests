@@ -1,4 +1,5 @@
 // These tests run the real main on a simulated machine.
+import file_details
 import sim
 import server/scenarios { CommandResult, read_file, run_command, write_file }
 import ./samples { bag, photo, studio, xmp }
@@ -59,6 +60,58 @@ test "folders are searched for sidecars that aren't hidden" with scenarios {
       .ends_with("2 sidecars: 2 changed, 0 to review, 0 failed.\n")
     expect read_file("shoot/day 2/b.CR3.XMP") == new_photo()
     for name in others { expect read_file(name) == old_photo() }
+  })
+}
+
+fn make_link(at: Str, target: Str) {
+  scenarios.main_host().edit_disk(disk => {
+    with Fs, Disk, FileInfo, FileControl = edit disk {
+      file_details.make_symlink(system.any_path(target), system.any_path(at))
+    }
+  })
+}
+
+test "a link to a folder, or to nowhere, is one failure, and the rest are done" with scenarios {
+  with_tool(() => {
+    for name in ["archive/b.xmp", "archive/c.xmp", "shoot/.trash/d.xmp"] {
+      write_file(name, old_photo())
+    }
+
+    name = each("shoot/old", "shoot/old.cr3", "shoot/old.xmp")
+    make_link(name, each("../archive", "/here/archive", "..", ".trash", "/unplugged", "a.xmp/b"))
+    expect run_command("tree.txt shoot --apply") == CommandResult {
+      exit_code: 3,
+      stdout: changes_to_a + "2 sidecars: 1 changed, 0 to review, 1 failed.\n",
+      stderr: "keyword-tree: {name}: it's a symbolic link, which isn't followed\n",
+    }
+
+    expect read_file("archive/b.xmp") == old_photo()
+  })
+}
+
+test "a link is no failure if its folder is searched anyway" with scenarios {
+  with_tool(() => {
+    write_file("archive/2026/b.xmp", old_photo())
+    make_link("shoot/old", "../archive/2026")
+    make_link("shoot/self.xmp", ".")
+    paths = each("shoot shoot/old", "shoot/old shoot", "shoot archive", ".")
+
+    // Unlike the built program, the simulated one can't save through a named link that's inside
+    // another operand. test/files.sh does that.
+    result = run_command("tree.txt {paths}")
+    expect result.exit_code == 0 and result.stderr == ""
+    expect result.stdout.contains("\n2 sidecars: 2 would change, 0 to review, 0 failed.\n")
+  })
+}
+
+test "hidden links, and links to other files, are passed over" with scenarios {
+  with_tool(() => {
+    write_file("raws/a.cr3", "raw")
+    make_link("shoot/a.cr3", "../raws/a.cr3")
+    make_link("shoot/.raws", "../raws")
+    make_link("shoot/.gone", "/unplugged")
+    expect run_command("tree.txt shoot --apply")
+      == CommandResult { stdout: changes_to_a + "1 sidecar: 1 changed, 0 to review, 0 failed.\n" }
   })
 }
 

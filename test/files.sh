@@ -57,6 +57,29 @@ code=0
 "$PROGRAM" tree.txt odd ./odd alias > out 2> err || code=$?
 [ "$code $(cat out)" = '3 2 sidecars: 0 would change, 0 to review, 2 failed.' ] || { cat out; exit 1; }
 
+# A link to a folder or to nowhere is a failure, and a hidden link or one to a raw isn't.
+mkdir linked archive
+cp old linked/a.xmp
+cp old archive/b.xmp
+touch outside.cr3
+ln -s ../archive linked/archive
+ln -s ../archive linked/.hidden
+ln -s ../outside.cr3 linked/a.cr3
+ln -s "$PWD/unplugged/photos" linked/drive
+ln -s loop linked/loop
+apply linked 3 '4 sidecars: 1 changed, 0 to review, 3 failed.'
+printf "keyword-tree: linked/%s: it's a symbolic link, which isn't followed\n" archive drive loop |
+  cmp - err
+cmp new linked/a.xmp
+cmp old archive/b.xmp
+
+# Naming the link too has its folder searched.
+rm linked/drive linked/loop
+"$PROGRAM" tree.txt linked linked/archive --apply > out 2> err
+[ "$(tail -n 1 out)" = '2 sidecars: 1 changed, 0 to review, 0 failed.' ]
+[ ! -s err ]
+cmp new archive/b.xmp
+
 # Thousands of photos, and a vocabulary of thousands of keywords.
 seq 5000 | sed 's/^/Client /' >> tree.txt
 text=$(cat old)
