@@ -115,6 +115,59 @@ test "hidden links, and links to other files, are passed over" with scenarios {
   })
 }
 
+table Folder | path: Str {
+  top        | "lib"
+  shoot      | "lib/a"
+  day        | "lib/a/1"
+  trash      | "lib/a/.trash"
+  in_trash   | "lib/a/.trash/1"
+  namesake   | "lib/ab"
+  drive      | "drive"
+}
+
+type Target = folder(Folder) | raw | nowhere | itself
+type Link { place: Folder, target: Target, is_hidden: Bool }
+type Links = List<Link> where it.size <= 6
+type Folders = List<Folder> where 1 <= it.size <= 3
+
+fn is_searched(folder: Folder, named: [Folder]) -> Bool {
+  named.any(
+    top => "{folder.path}/".strip_prefix("{top.path}/") is some(below) and not below.has('.')
+  )
+}
+
+test "each folder that a run comes across is either done or reported" (links: Links, named: Folders)
+    with scenarios {
+  with_tool(() => {
+    write_file("a.cr3", "raw")
+    for folder in Folder.all { write_file("{folder.path}/a.xmp", old_photo()) }
+    var missed = List<Text>()
+    for at, link in links {
+      name = "{link.place.path}/{if link.is_hidden { "." } else { "" }}link{at}"
+      (target, needs_report) = match link.target {
+        :folder(folder) => ("/here/{folder.path}", not is_searched(folder, named))
+        :raw => ("/here/a.cr3", false)
+        :nowhere => ("/unplugged", true)
+        :itself => ("/here/{name}", true)
+      }
+
+      make_link(name, target)
+      if needs_report and not link.is_hidden and is_searched(link.place, named) {
+        missed.push("keyword-tree: {name}: it's a symbolic link, which isn't followed")
+      }
+    }
+
+    result = run_command("tree.txt {named.map(folder => folder.path).join(" ")} --apply")
+    expect result.exit_code == if missed.is_empty() { 0 } else { 3 }
+    expect result.stderr.lines().sorted().join("\n") == missed.sorted().join("\n")
+    expect result.stdout.ends_with(" {missed.size} failed.\n")
+    for folder in Folder.all {
+      expect read_file("{folder.path}/a.xmp")
+        == if is_searched(folder, named) { new_photo() } else { old_photo() }
+    }
+  })
+}
+
 test "a damaged sidecar is reported and left, and the rest are done" with scenarios {
   with_tool(() => {
     damaged = old_photo().replace("</rdf:RDF>", "")
