@@ -6,8 +6,8 @@
   If the vocabulary has `Sessions|Newborn`, it's given that.
 - Should a top-level keyword be asked about if it's also another keyword's former name? The path
   `Approved` stays, with no question, even if `Print|Portfolio only` has `was: Approved`.
-- Should a link to a folder be reported? Inside a searched folder it's passed over in silence, so its
-  photos keep their old keywords. A link to a sidecar there counts as a failure.
+- Should a link to a sidecar be let off if the same run does that sidecar anyway? I read "a link is no
+  failure if the same run searches its folder" as being about links to folders, so it's still a failure.
 - The spec gives no syntax for the vocabulary. It's Lightroom's keyword list, which has synonyms but
   no former names, with `was:` lines added for those.
 - The spec doesn't say which XMP properties are the keyword lists. The paths are Lightroom's
@@ -30,6 +30,7 @@
 7. A preview writes nothing, and a crash never leaves half a sidecar.
 8. No photo gets a keyword from a loose word that my vocabulary shows may be a leftover, unless a
    `was:` line claims that word alone.
+9. A run that passes over a folder of mine, other than a hidden one, never exits with 0 or 1.
 
 ## Other rules
 - A path that's in the vocabulary means itself. Failing that, a `was:` line that has the whole path
@@ -55,3 +56,6 @@
   its hard links.
 - A sidecar that's named twice is done once, under the first name, even if the other is spelled
   differently or goes through a link.
+- A link that can't be followed, as in a loop or behind a locked folder, counts as leading nowhere.
+- Each link is its own failure, even if two lead to one folder. A link to a hidden folder is one too,
+  unless that folder is named.

@@ -36,16 +36,20 @@ With `--apply` it saves the changes, and keeps no backups. Close your photo edit
 afterwards have it read the metadata from the files. To settle a question, give those photos the right
 keyword in your editor, or add a `was:` line, and run it again.
 
-Name any number of folders or .xmp files. Folders are searched to any depth, without hidden names or
-links. A sidecar that can't be read or saved is reported and left, and the rest are done. Sidecars have
-to be UTF-8. Previewing 30,000 took 7 seconds, and saving them 30.
+Name any number of folders or .xmp files. Folders are searched to any depth, without hidden names.
+A sidecar that can't be read or saved is reported and left, and the rest are done. Sidecars have to be
+UTF-8. Previewing 30,000 took 7 seconds, and saving them 30.
+
+A link inside a searched folder isn't followed. It's reported as one failure if it leads to a folder or
+to nowhere, or is named like a sidecar. A link to a folder is no failure if the run searches that folder
+anyway, so name the link too. Hidden links, and links to other files such as raws, are passed over.
 
 | Exit code | Meaning |
 |-|-|
 | 0 | There's nothing to review. |
 | 1 | Some keywords need review. |
 | 2 | It didn't start, because of the arguments or the vocabulary. |
-| 3 | Some sidecars or folders couldn't be read or saved. |
+| 3 | Some sidecars or folders couldn't be read or saved, or a link wasn't followed. |
 
 ## The vocabulary
 
@@ -123,7 +127,8 @@ say that a run never panics.
   a new path needs it. A path is asked about if it has some of the vocabulary's words but doesn't lead
   to one keyword, or is a bare keyword that may be a leftover. Nothing else is.
 - The printed report has a line for each question of each sidecar that didn't fail. Unless the exit code
-  is 3, no sidecar failed, and it's 1 exactly when there's a question.
+  is 3, no sidecar failed and the search listed no folder or link as a failure, and it's 1 exactly when
+  there's a question.
 
 **Saving**
 - The plan is made from all of the sidecar's paths and flat words, and the new lists are the plan's.
@@ -139,7 +144,7 @@ Only tested:
 - Reading the vocabulary, and which spellings count as the same word.
 - That the XML reader sees every tag and decodes text correctly, and that it picks the right lists by
   their namespace and depth.
-- Finding the sidecars, and reporting a folder that can't be searched.
+- Finding the sidecars, the folders that can't be searched and the links that count as failures.
 - The rest of the report: its wording, the changes and totals that it shows, which sidecars it names
   under a question, and the choices that it offers for a path.
 - The order and layout of the new lists, and that a second run leaves every byte as it is.

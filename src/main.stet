@@ -55,7 +55,8 @@ fn run(options: Options) -> u8 {
 
   // No sidecar that was found is skipped, and --apply holds for each.
   claim if succeeds {
-    last find_sidecars returned found and every _, path in found { update_file(path: path) called }
+    last find_sidecars returned found
+      and every _, path in found.sidecars { update_file(path: path) called }
   }
 
   claim before update_file(_, _, should_save) { should_save == options.apply }
@@ -63,6 +64,10 @@ fn run(options: Options) -> u8 {
   // The exit code says when something needs review, unless it says that something failed.
   claim if succeeds and result != 3 {
     update_file never failed and result == if was_asked() { 1 } else { 0 }
+  }
+
+  claim if succeeds and result != 3 {
+    last find_sidecars returned found and found.failures.is_empty()
   }
 
   claim if succeeds and result == 3 { complain called }
@@ -75,9 +80,10 @@ fn run(options: Options) -> u8 {
   }
 
   tree = read_vocabulary(options.vocabulary.path())
-  var summary = Report(is_preview: not options.apply), unreadable = Map<Text, io.Error>()
-  sidecars = find_sidecars(options.paths, (real, error) => unreadable.put(real, error))
-  for _, error in unreadable {
+  var summary = Report(is_preview: not options.apply)
+  search = find_sidecars(options.paths)
+  for _, error in search.failures {
+    invariant every real, _ in search.failures { _rest.has(real) or summary.has_failures() }
     invariant not summary.has_questions()
     invariant if summary.has_failures() { complain called }
 
@@ -85,12 +91,13 @@ fn run(options: Options) -> u8 {
     summary.add_failure()
   }
 
-  for _, path in sidecars {
+  for _, path in search.sidecars {
+    invariant summary.has_failures() or search.failures.is_empty()
     invariant summary.has_questions() == was_asked()
     invariant summary.has_failures() or update_file never failed
     invariant if summary.has_failures() { complain called }
     invariant has_every_question(summary)
-    invariant every done, its_path in sidecars {
+    invariant every done, its_path in search.sidecars {
       _rest.has(done) or update_file(path: its_path) called
     }
 
@@ -147,20 +154,28 @@ fn read_vocabulary(path: Path) -> Vocabulary {
   tree
 }
 
-// Returns the sidecars by their real paths, so that one that's named twice is done once.
-// `on_failure` is given a real path too.
-fn find_sidecars(operands: [cli.File], on_failure: fn(Str, io.Error)) -> Map<Text, Path> {
-  var found = Map<Text, Path>()
-  for operand in operands {
-    add_sidecars(edit found, operand.path(), on_failure) catch io.Error(e) {
-      fail Refusal { message: e.unquoted() }
-    }
-  }
-
-  found
+// What the operands hold. Everything goes by its real path, so what's named twice counts once.
+type Search {
+  sidecars: Map<Text, Path> = Map(),
+  failures: Map<Text, io.Error> = Map(),
+  folders: Set<Text> = Set(),
+  links: Map<Text, Path> = Map(),
 }
 
-fn add_sidecars(edit found: Map<Text, Path>, path: Path, on_failure: fn(Str, io.Error)) {
+fn find_sidecars(operands: [cli.File]) -> Search {
+  var search = Search {}
+  for operand in operands {
+    search.add(operand.path()) catch io.Error(e) { fail Refusal { message: e.unquoted() } }
+  }
+
+  // This comes last, since any operand may be the folder that a link leads to.
+  search.failures.retain(
+    (real, _) => not (search.links.get(real) is some(link) and is_harmless(link, search.folders))
+  )
+  search
+}
+
+fn Search.add(edit self, path: Path) {
   stat = io.stat(path) else fail io.error(path, :missing)
   real = io.real_path(path)
   if stat.kind is not :folder {
@@ -169,25 +184,38 @@ fn add_sidecars(edit found: Map<Text, Path>, path: Path, on_failure: fn(Str, io.
       fail Refusal { message: "{path.display()}: it isn't a folder or an .xmp file" }
     }
 
-    _ = found.get_or_insert(real, path)
+    _ = @sidecars.get_or_insert(real, path)
     return
   }
 
   // A walk follows no links, so a name below a real path is real too.
+  @folders.add(real)
   top = real.trim_suffix("/")
   entries = io.walk(
     path,
     below => not is_hidden(below),
-    (below, error) => on_failure("{top}/{below}", error),
+    (below, error) => @failures.put("{top}/{below}", error),
   )
   for entry in entries {
-    if entry.stat.kind is :folder or not is_xmp(entry.name) or is_hidden(entry.name) { continue }
-    if entry.stat.kind is :link {
-      on_failure("{top}/{entry.name}", io.error(entry.path, :link))
-    } else {
-      _ = found.get_or_insert("{top}/{entry.name}", entry.path)
+    if is_hidden(entry.name) { continue }
+    if entry.stat.kind is :folder {
+      @folders.add("{top}/{entry.name}")
+    } else if entry.stat.kind is :link {
+      @links.put("{top}/{entry.name}", entry.path)
+      @failures.put("{top}/{entry.name}", io.error(entry.path, :link))
+    } else if is_xmp(entry.name) {
+      _ = @sidecars.get_or_insert("{top}/{entry.name}", entry.path)
     }
   }
+}
+
+// Returns true if no photo is missed by passing over the link. This only looks at what it leads to,
+// and never opens that. What can't be looked at may be a folder on a drive that's unplugged.
+fn is_harmless(link: Path, searched: Set<Text>) -> Bool {
+  target = link.any_links()
+  stat = (io.stat(target) catch _ { none }) else return false
+  if stat.kind is not :folder { return not is_xmp(link.display()) }
+  searched.has(io.real_path(target)) catch _ { false }
 }
 
 fn is_xmp(name: Str) -> Bool { name.lower_ascii().ends_with(".xmp") }
