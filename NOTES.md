@@ -1,22 +1,8 @@
 # Notes
 
 ## Open questions
-- Should an old parent go if no path moves it? If a photo has `Newborn` as a path of its own beside
-  `Newborn|Posing`, or has only flat words, `Newborn` stays and is listed as not in the vocabulary.
-  If the vocabulary has `Sessions|Newborn`, it's given that.
-- Should a top-level keyword be asked about if it's also another keyword's former name? The path
-  `Approved` stays, with no question, even if `Print|Portfolio only` has `was: Approved`.
 - Should a link to a sidecar be let off if the same run does that sidecar anyway? I read "a link is no
   failure if the same run searches its folder" as being about links to folders, so it's still a failure.
-- The spec gives no syntax for the vocabulary. It's Lightroom's keyword list, which has synonyms but
-  no former names, with `was:` lines added for those.
-- The spec doesn't say which XMP properties are the keyword lists. The paths are Lightroom's
-  `lr:hierarchicalSubject`, which Bridge, darktable and Capture One write too. Other programs' own
-  copies, such as `digiKam:TagsList`, count as outside the lists, so they keep the old keywords.
-  That's pointed out only for a sidecar that changes. A whole path in a flat list, such as
-  `Newborn|Posing` in `dc:subject`, is kept as a word that the vocabulary doesn't have.
-- The spec doesn't say whether a synonym on a photo gives way to the keyword's own name. It stays,
-  since Lightroom puts synonyms in the flat list on purpose. A former name is replaced.
 
 ## Rules that must always hold
 1. My editing settings, and everything else outside the keyword lists, stay byte for byte the same.
@@ -33,8 +19,21 @@
 9. A run that passes over a folder of mine, other than a hidden one, never exits with 0 or 1.
 
 ## Other rules
+- The vocabulary is written as Lightroom's keyword list, with `was:` lines added for former names.
+- The lists that are updated are `lr:hierarchicalSubject`, `dc:subject` and `lr:weightedFlatSubject`.
+  A whole path in a flat list, such as `Newborn|Posing`, is kept as a word that the vocabulary doesn't
+  have.
+- Other programs' own lists, such as `digiKam:TagsList`, keep the old keywords. That's pointed out only
+  for a sidecar that changes.
+- A synonym stays on a photo, since Lightroom puts synonyms in the flat list on purpose. A former name
+  is replaced.
 - A path that's in the vocabulary means itself. Failing that, a `was:` line that has the whole path
   wins over a renamed parent or a synonym.
+- A top-level keyword's path means itself too. The path `Approved` stays, with no question, even if
+  `Print|Portfolio only` has `was: Approved`.
+- An old parent stays if no path moves it, as when a photo has `Newborn` as a path of its own beside
+  `Newborn|Posing`, or has only flat words. It's listed if the vocabulary doesn't have it, and is
+  otherwise treated as any bare keyword is.
 - A path's first word that isn't a top-level keyword any more has every meaning that it would have as
   a bare word, until a later word tells them apart.
 - In a longer path, such as `Permissions|Yes`, the last word of a former path also counts as a former
@@ -43,6 +42,8 @@
   synonym of a keyword on one. So `Wrap` isn't asked about once `Knit` has brought `Props|Wrap|Knit`.
 - An old parent's synonym goes with it. If the synonym fits another keyword too, it stays and is asked
   about. If the old path could mean either of two parents, their synonyms count as bare.
+- A flat word that may be a leftover is asked about even if the photo already has its keyword, as `Yes`
+  is beside the path `Permissions|Print allowed`.
 - A bare keyword gets no path of its own if another of the photo's paths runs through it.
 - Paths keep their order. New paths and new flat words go at the end, and exact repeats are dropped.
 - A path brings the keywords that it runs through to the flat list, even if it's left for review. Its
