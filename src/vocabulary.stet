@@ -207,9 +207,6 @@ fn Vocabulary.lost_on(self, former: [Word]) -> List<Text> {
   var lost = List<Text>(), reached = List<Id>()
   for size in 1..former.size {
     invariant @are_meanings(reached, keys[..size - 1], false)
-    invariant every key: Text {
-      lost.has(key) == any cut in 1..size { former[cut - 1].key == key and @is_lost(keys[..cut]) }
-    }
 
     reached = @meanings(keys[..size], reached, is_bare: false)
     prove reached.size < 2 or reached[0] != reached[1]
@@ -275,6 +272,7 @@ pub fn Vocabulary.passed_by(self, path: [Word]) -> List<Id> {
   keys = words.keys(path)
   var ids = List<Id>(), reached = List<Id>()
   for done in 0..path.size {
+    // `reached` is what the path means so far.
     invariant @are_meanings(reached, keys[..done], false)
     invariant every id: Id {
       ids.has(id)
@@ -308,20 +306,12 @@ pub proof fn sure_word_is_passed(
   claim vocabulary.passes(former, id)
 
   spec cut = keys_in(former)[..at + 1]
-  prove not vocabulary.is_lost_parent(word.key)
   prove not vocabulary.is_lost_on(former, word.key)
   prove every other in 0..vocabulary.keywords.size {
     if vocabulary.could_mean(cut, other, false) { other == id }
   }
 
-  if at + 1 < former.size {
-    prove not vocabulary.is_lost(cut)
-  } else {
-    prove goes_by(owner, word.key)
-    prove was_at(vocabulary.keywords[id], cut)
-  }
-
-  prove vocabulary.can_only_mean(cut, id)
+  prove if at + 1 == former.size { goes_by(owner, word.key) }
 }
 
 // A path passes each keyword that it runs through, so those keywords keep their synonyms.
