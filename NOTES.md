@@ -1,22 +1,26 @@
 # Notes
 
 ## Open questions
-- Should a link to a sidecar be let off if the same run does that sidecar anyway? I read "a link is no
-  failure if the same run searches its folder" as being about links to folders, so it's still a failure.
+- If the answers file is itself a link, which folder are its places relative to? I took the one that
+  the file is really in, so that it means the same however it's named.
 
 ## Rules that must always hold
 1. My editing settings, and everything else outside the keyword lists, stay byte for byte the same.
-2. A bare keyword that fits two branches is never assigned by guesswork. I'm asked instead.
+2. A bare keyword that fits two branches is never assigned by guesswork. I'm asked instead. An
+   answer of mine isn't guesswork.
 3. An old parent keyword is removed only when no remaining path needs it.
 4. Flat and nested keywords end up in step: each of the vocabulary's keywords on a photo's paths is
    in its flat list too, unless it's a [heading].
 5. No path is lost, and a word that the vocabulary doesn't know goes only if it was on a path that
-   moved.
-6. Running it a second time changes nothing.
+   moved. Only an answer of mine can remove any other.
+6. Running it again, with the same answers or none, changes nothing.
 7. A preview writes nothing, and a crash never leaves half a sidecar.
 8. No photo gets a keyword from a loose word that my vocabulary shows may be a leftover, unless a
-   `was:` line claims that word alone.
+   `was:` line claims that word alone, or I've answered it.
 9. A run that passes over a folder of mine, other than a hidden one, never exits with 0 or 1.
+10. An answer never changes a photo outside its place, or one whose report wouldn't list that word or
+    path.
+11. The keywords end up the same whether or not I first applied the vocabulary without answers.
 
 ## Other rules
 - The vocabulary is written as Lightroom's keyword list, with `was:` lines added for former names.
@@ -60,3 +64,15 @@
 - A link that can't be followed, as in a loop or behind a locked folder, counts as leading nowhere.
 - Each link is its own failure, even if two lead to one folder. A link to a hidden folder is one too,
   unless that folder is named.
+- A link to a sidecar is a failure even if the run does that sidecar anyway.
+- An answer is for a flat word and a path alike, but only for the one that's listed. So
+  `Poses|Froggy -> (drop)` takes that text out of a flat list, and leaves the current path.
+- Paths that answers bring go after those that the vocabulary brings, in the flat words' order.
+- A word that's answered with `(keep)` still goes with a path that's dropped or replaced, and takes the
+  vocabulary's spelling once a path has it.
+- `(drop)` and `(keep)` can have any capitals, and never name a keyword. A heading is written without
+  its brackets in an answer.
+- A place's capitals matter if they do on its disk. One that can't be looked at is a mistake, even if
+  it has no answers.
+- A link is a sidecar's place if either its own name or its target's ends in .xmp.
+- An answer can't name a word that's blank, begins with `# `, or has `->` or a line break in it.
