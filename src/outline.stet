@@ -57,8 +57,7 @@ const indentation = ascii_set(" \t")
 pub fn parse(text: Str) -> List<Keyword> {
   var outline = Outline {}
   for index, line in text.trim_prefix("\u{feff}").lines() {
-    content = unicode.trim(line)
-    if content.is_empty() or content == "#" or content.starts_with("# ") { continue }
+    if is_blank_or_comment(line) { continue }
     outline.add_line(line, index + 1) catch problem {
       fail Mistake { line_number: index + 1, problem }
     }
@@ -74,10 +73,20 @@ pub fn parse(text: Str) -> List<Keyword> {
   take outline.keywords
 }
 
-fn Outline.add_line(edit self, line: Str, line_number: Int) {
+pub fn is_blank_or_comment(line: Str) -> Bool {
+  content = unicode.trim(line)
+  content.is_empty() or content == "#" or content.starts_with("# ")
+}
+
+// Returns a line's indentation and what it says, or none if it's indented with an odd space.
+pub fn split_indent(line: Str) -> (Str, Str)? {
   indent = line[..line.skip(0, indentation)]
   content = unicode.trim(line)
-  if not line[indent.size..].starts_with(content) { fail Problem.odd_space }
+  if line[indent.size..].starts_with(content) { (indent, content) } else { none }
+}
+
+fn Outline.add_line(edit self, line: Str, line_number: Int) {
+  (indent, content) = split_indent(line) else fail Problem.odd_space
   parent = @climb_to(indent)
   var keyword: Size? = none
   match parse_entry(content) {

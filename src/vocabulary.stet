@@ -243,6 +243,15 @@ pub fn Vocabulary.doubtful_fit(self, word: Word) -> Id? {
   if is_named and not lost_parents.has(word.key) { none } else { id }
 }
 
+// Returns the keyword whose whole current path this is.
+pub fn Vocabulary.keyword_at(self, path: [Word]) -> Id? {
+  claim every id: Id {
+    (result == id) == (id < @keywords.size and is_at(@keywords[id], keys_in(path)))
+  }
+
+  @by_path.get(words.keys(path))
+}
+
 // Returns the keywords that a path runs through as it stands, from the top down.
 pub fn Vocabulary.lineage(self, path: [Word]) -> List<Id> {
   claim every id: Id {

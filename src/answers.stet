@@ -1,0 +1,93 @@
+// Reads the photographer's answers to the report, and finds the one that holds for a photo:
+//
+//     2026/Smith
+//       Wrap -> Props|Wrap
+//       Release -> (drop)
+//     2026/Smith/IMG_0002.xmp
+//       Wrap -> (keep)
+import unicode
+import ./outline
+import ./vocabulary { Id, Vocabulary }
+import ./words
+
+pub type Choice = keyword(Id) | drop | keep
+
+pub data Answer { line_number: Int, choice: Choice }
+
+// The names on the real path of a folder or a sidecar, from the root down.
+pub type Place = List<Text>
+
+pub fn place_at(real_path: Str) -> Place {
+  real_path.split('/').filter(name => not name.is_empty()).map(name => copy name)
+}
+
+pub type Answers {
+  // For the keys of each word or path that's answered, what each place says.
+  by_subject: Map<List<Text>, Map<Place, Answer>> = Map(),
+}
+
+pub fn Answers.new() -> Answers { Answers {} }
+
+// Returns the nearest answer for a word or a path that a sidecar's report lists.
+pub fn Answers.find(self, sidecar: [Text], listed: Str) -> Answer? {
+  places = try @by_subject.get(subject_of(listed))
+  for depth in reverse 0..sidecar.size + 1 {
+    if places.get(sidecar[..depth]) is some(answer) { return answer }
+  }
+
+  none
+}
+
+// A flat word may have bars in it too, and the report lists it just as it would a path.
+fn subject_of(text: Str) -> List<Text> { words.keys(words.split_path(text)) }
+
+pub data Mistake { line_number: Int, problem: Problem }
+
+pub table Problem   | message: Str {
+  odd_space         | "indent with tabs or ordinary spaces"
+  no_such_place     | "this place isn't an existing folder or .xmp file"
+  unreachable_place | "this place can't be looked at"
+  no_place_above    | "an answer has to be indented below a folder or an .xmp file"
+  no_arrow          | "an answer needs a ->"
+  empty_side        | "an answer needs something on each side of its ->"
+  bad_choice        | "after the -> comes a keyword's whole current path, (drop) or (keep)"
+  duplicate         | "this is already answered for the same place"
+}
+
+// `locate` returns where a place really is.
+pub fn parse(text: Str, vocabulary: Vocabulary, locate: fn(Str) -> Place fails Problem) -> Answers {
+  var answers = Answers(), place: Place? = none
+  for index, line in text.lines() {
+    if outline.is_blank_or_comment(line) { continue }
+    line_number = index + 1
+    {
+      (indent, content) = outline.split_indent(line) else fail Problem.odd_space
+      if indent.is_empty() {
+        place = locate(content)
+      } else {
+        answers.add(vocabulary, place else fail Problem.no_place_above, content, line_number)
+      }
+    } catch problem {
+      fail Mistake { line_number, problem }
+    }
+  }
+
+  answers
+}
+
+fn Answers.add(edit self, vocabulary: Vocabulary, place: Place, line: Str, line_number: Int) {
+  (left, some(right)) = line.cut_text("->") else fail Problem.no_arrow
+  if unicode.trim(left).is_empty() or unicode.trim(right).is_empty() { fail Problem.empty_side }
+  choice = parse_choice(vocabulary, right) else fail Problem.bad_choice
+  edit places = @by_subject.get_or_insert(subject_of(left), Map())
+  if places.has(place) { fail Problem.duplicate }
+  places[place] = Answer { line_number, choice }
+}
+
+fn parse_choice(vocabulary: Vocabulary, text: Str) -> Choice? {
+  match unicode.name_key(text) {
+    "(drop)" => :drop
+    "(keep)" => :keep
+    else => :keyword(try vocabulary.keyword_at(words.split_path(text)))
+  }
+}
