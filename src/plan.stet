@@ -1,6 +1,7 @@
 // Decides what one photo's keywords become.
-part plan/terms, plan/lemmas
+part plan/answering, plan/terms, plan/lemmas
 
+import ./answers { Answer }
 import ./outline { Keyword }
 import ./vocabulary { Id, Vocabulary, goes_by, is_at, runs_through, sure_word_is_passed }
 import ./words { Word }
@@ -115,6 +116,9 @@ pub fn Plan.new(vocabulary: Vocabulary, paths: [List<Word>], flat: [Word]) -> Pl
   }
 }
 
+// Returns the paths and flat words that the report has, whether for review or as unknown.
+pub fn Plan.listed(self) -> List<Text> { @questions.map(question => question.text) + @unknown }
+
 // Returns what one of the photo's flat lists becomes. New words go at the end.
 pub fn Plan.flat_list(self, list: [Word]) -> List<Word> {
   // A word that a remaining path needs is never removed, and nor is any other that isn't obsolete.
@@ -170,7 +174,6 @@ fn sure_fit(vocabulary: Vocabulary, word: Word) -> Id? {
   if vocabulary.doubtful_fit(word) is not none { none } else { only_fit(vocabulary, word) }
 }
 
-// A keyword that another path already runs through doesn't get a path of its own.
 fn with_paths_for_bare(
   vocabulary: Vocabulary,
   bare: [Word],
@@ -184,10 +187,21 @@ fn with_paths_for_bare(
     }
   }
 
-  assigned = bare.filter_map(word => sure_fit(vocabulary, word))
+  with_paths_for(vocabulary, bare.filter_map(word => sure_fit(vocabulary, word)), moved)
+}
+
+// A keyword that another path already runs through doesn't get a path of its own.
+fn with_paths_for(vocabulary: Vocabulary, assigned: [Id], moved: [List<Word>]) -> List<List<Word>> {
+  require every id in assigned { id < vocabulary.keywords.size }
+  claim every path in moved { result.has(path) }
+  claim every path in result {
+    moved.has(path) or assigned.any(id => vocabulary.keywords[id].path == path)
+  }
+
+  claim every id in assigned { is_tagged(result, vocabulary.keywords[id]) }
+
   implied = implied_keywords(vocabulary, moved, assigned)
   added = assigned.filter(id => not implied.has(id)).map(id => vocabulary.keywords[id].path)
-  prove every path in added { is_certain(vocabulary, bare, path) }
   paths = without_repeats(moved[..] + added[..])
   prove every id in assigned { is_tagged(paths, vocabulary.keywords[id]) } by {
     the_deepest_is_added(vocabulary, moved, assigned, paths, id)

@@ -186,3 +186,69 @@ test "a second update changes nothing" (lines: List<Line>, paths: List<Names>, f
   expect once.updated(text) == once
   expect Set.of(once.plan(text).questions) == Set.of(photo.plan(text).questions)
 }
+
+// Carries out answers, which have commas between them, and then lets the flat list follow.
+fn Photo.answered(self, lines: Str, text: Str = studio) -> Photo {
+  tree = vocabulary.parse(text)
+  all = answers.parse(".\n  {lines.replace(", ", "\n  ")}", tree, _ => [])
+  var given = Map<Text, Answer>()
+  for listed in @plan(text).listed() {
+    if all.find([], listed) is some(answer) { given[listed] = answer }
+  }
+
+  answered = Answered(tree, items(@paths).map(words.split_path), @words(), given)
+  photo = Photo {
+    paths: answered.paths.map(words.path_text).join(", "),
+    flat: answered.flat_list(@words()).map(word => word.text).join(", "),
+  }
+
+  photo.updated(text)
+}
+
+test "an answered path is replaced where it stands, and its words follow" {
+  photo = Photo { paths: "Props|Froggy, People", flat: "Props, Froggy, People" }
+  expect photo.answered("Props|Froggy -> Poses|Froggy")
+    == Photo { paths: "Poses|Froggy, People", flat: "Froggy, People, Poses" }
+  expect photo.answered("Props|Froggy -> People") == Photo { paths: "People", flat: "People" }
+  expect photo.answered("Props|Froggy -> (keep)") == photo
+}
+
+test "a dropped path takes the words and synonyms that no other path needs" {
+  photo = Photo {
+    paths: "Poses|Swaddled|Taco, Poses|Froggy",
+    flat: "Poses, Swaddled, bundled, Taco",
+  }
+
+  expect photo.answered("Poses|Swaddled|Taco -> (drop), Taco -> (keep)")
+    == Photo { paths: "Poses|Froggy", flat: "Poses, Froggy" }
+}
+
+test "an answered flat word brings its keyword's path, as a bare keyword does" {
+  expect Photo { flat: "cloth, sepia" }.answered("cloth -> Props|Wrap")
+    == Photo { paths: "Props|Wrap", flat: "sepia, Props, Wrap" }
+  expect Photo { flat: "cloth, wool" }.answered("cloth -> Props|Wrap, wool -> Props|Wrap|Knit")
+    == Photo { paths: "Props|Wrap|Knit", flat: "Props, Wrap, Knit" }
+  text = "Props\n  \{extras}\nProducts\n  Extras"
+  expect Photo { flat: "extras" }.answered("extras -> Props", text)
+    == Photo { paths: "Props", flat: "extras, Props" }
+}
+
+test "a flat word's keyword gets its own path if the one through it is dropped" {
+  photo = Photo { paths: "Props|Froggy", flat: "Props, gear" }
+  expect photo.answered("gear -> Props") == Photo { paths: "Props|Froggy", flat: "Props" }
+  expect photo.answered("gear -> Props, Props|Froggy -> (drop)")
+    == Photo { paths: "Props", flat: "Props" }
+}
+
+test "a dropped word stays where it is if a new path needs it" {
+  expect Photo { flat: "Wrap, cloth, sepia" }.answered("Wrap -> (drop), cloth -> Props|Wrap")
+    == Photo { paths: "Props|Wrap", flat: "Wrap, sepia, Props" }
+}
+
+test "an answer to a path in a flat list leaves the current path alone" {
+  photo = Photo { paths: "Poses|Froggy", flat: "Poses, Froggy, Poses|Froggy" }
+  expect photo.answered("Poses|Froggy -> (drop)")
+    == Photo { paths: "Poses|Froggy", flat: "Poses, Froggy" }
+  expect photo.answered("Poses|Froggy -> People")
+    == Photo { paths: "Poses|Froggy, People", flat: "Poses, Froggy, People" }
+}
