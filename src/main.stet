@@ -25,7 +25,7 @@ type Refusal { message: Text }
 
 // A sidecar is only ever replaced by the update of what it still holds.
 claim before file_changes.Snapshot.replace_if_unchanged(seen, _, contents) {
-  last Update.new(_, text) returned update
+  last Update.new(_, text, _, _) returned update
     and seen.bytes == text.bytes
     and update.contents == contents
 }
@@ -124,12 +124,12 @@ fn run(options: Options) -> u8 {
 }
 
 spec fn was_asked() -> Bool {
-  any update_file returned update { not update.plan.questions.is_empty() }
+  any update_file returned update { not update.questions.is_empty() }
 }
 
 spec fn has_every_question(summary: Report) -> Bool {
   every update_file returned update {
-    every question in update.plan.questions {
+    every question in update.questions {
       any name: Text { summary.asks(question, name) }
     }
   }
@@ -228,7 +228,7 @@ fn update_file(tree: Vocabulary, path: Path, should_save: Bool) -> Update {
   claim if succeeds {
     last file_changes.snapshot(read, _) returned seen
       and read == path
-      and last Update.new(used, text) returned update
+      and last Update.new(used, text, _, _) returned update
       and identical(used, tree)
       and seen.bytes == text.bytes
       and identical(update, result)

@@ -31,19 +31,19 @@ pub fn Report.new(is_preview: Bool) -> Report { Report { is_preview } }
 
 pub fn Report.add(edit self, name: Str, update: Update) {
   // Each of its questions is listed with its name, and no earlier one is dropped.
-  claim every question in update.plan.questions { @asks(question, name) }
+  claim every question in update.questions { @asks(question, name) }
   claim every question: Question, earlier: Text {
     if (old self).asks(question, earlier) { @asks(question, earlier) }
   }
 
-  claim @has_questions() == ((old self).has_questions() or not update.plan.questions.is_empty())
+  claim @has_questions() == ((old self).has_questions() or not update.questions.is_empty())
   claim @has_failures() == (old self).has_failures()
 
   @done += 1
   if update.contents is not none { @changed += 1 }
-  if not update.plan.questions.is_empty() { @to_review += 1 }
-  for question in update.plan.questions { @questions.get_or_insert(question, []).push(name) }
-  for text in Set.of(update.plan.unknown) { @unknown.increment(text) }
+  if not update.questions.is_empty() { @to_review += 1 }
+  for question in update.questions { @questions.get_or_insert(question, []).push(name) }
+  for text in Set.of(update.unknown) { @unknown.increment(text) }
 }
 
 pub fn Report.add_failure(edit self) { @failed += 1 }

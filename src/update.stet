@@ -1,50 +1,93 @@
-// Applies the vocabulary to the text of one sidecar.
-import ./plan { Plan }
+// Applies the vocabulary, and then the answers, to the text of one sidecar.
+import ./answers { Answer, Answers, Place }
+import ./plan { Answered, Plan, Question }
 import ./sidecar { Keywords, Property }
 import ./vocabulary { Vocabulary }
 import ./words { Word }
 
 pub data Update {
-  plan: Plan,
   before: Keywords,
   after: Keywords,
+  // The line of each answer that was applied, in order.
+  answer_lines: List<Int>,
+  // What's left for the report to list.
+  questions: List<Question>,
+  unknown: List<Text>,
   // Other programs' keyword lists in the file, which aren't updated.
   foreign_lists: List<Text>,
   // The whole new file, or none if it doesn't change.
   contents: List<u8>?,
 }
 
-pub fn Update.new(vocabulary: Vocabulary, text: Str) -> Update {
+// `place` is where the sidecar really is.
+pub fn Update.new(
+  vocabulary: Vocabulary,
+  text: Str,
+  answers: Answers = Answers(),
+  place: Place = [],
+) -> Update {
   // Everything outside the keyword lists stays byte for byte the same.
   claim if succeeds and result.contents is some(bytes) { sidecar.parse(text).is_kept_in(bytes) }
 
-  // The plan is made from all of the sidecar's paths and flat words.
+  // The outcome is decided from all of the sidecar's lists.
   claim if sidecar.parse(text) returns file {
     succeeds and identical(result.before, file.keywords())
   }
 
-  claim if succeeds {
-    identical(result.plan, Plan(vocabulary, paths_in(result.before), flat_words_in(result.before)))
-  }
+  spec decided = decide(vocabulary, result.before, answers, place)
 
-  // The new lists are the plan's, and they're what the new contents read back as.
-  claim if succeeds {
-    identical(result.after, planned_lists(result.plan, result.before))
-  }
-
+  // The new lists are the outcome's, and they're what the new contents read back as.
+  claim if succeeds { identical(result.after, decided.after) }
   claim if succeeds { (result.contents is none) == (result.after == result.before) }
   claim if succeeds and result.contents is some(bytes) { reads_back(bytes, result.after) }
 
   file = sidecar.parse(text)
   before = file.keywords()
-  plan = Plan(vocabulary, paths_in(before), flat_words_in(before))
-  after = planned_lists(plan, before)
+  Outcome { plan, after, answer_lines } = decide(vocabulary, before, answers, place)
   contents = if after == before { none } else { file.rewritten(after) }
   if contents is some(bytes) and not reads_back(bytes, after) {
     panic("a rewritten sidecar has the planned keywords")
   }
 
-  Update { plan, before, after, foreign_lists: file.foreign_lists, contents }
+  Update {
+    before,
+    after,
+    answer_lines: answer_lines.keys().sorted(),
+    questions: plan.questions.filter(question => answers.find(place, question.text) is none),
+    unknown: plan.unknown.filter(listed => answers.find(place, listed) is none),
+    foreign_lists: file.foreign_lists,
+    contents,
+  }
+}
+
+// `plan` is the last one, whose only answers are (keep).
+type Outcome { plan: Plan, after: Keywords, answer_lines: Set<Int> }
+
+// Answers see only the lists that the vocabulary leaves, so it's all the same whether an earlier
+// run saved those. Each answer settles what it's for, but an answered path can leave a synonym to
+// list. So there are up to two rounds of them.
+fn decide(vocabulary: Vocabulary, lists: Keywords, answers: Answers, place: Place) -> Outcome {
+  plan = Plan(vocabulary, paths_in(lists), flat_words_in(lists))
+  after = planned_lists(plan, lists)
+  given = changes_for(plan, answers, place)
+  if given.is_empty() { return Outcome { plan, after, answer_lines: Set() } }
+
+  answered = Answered(vocabulary, plan.paths, flat_words_in(after), given)
+  var outcome = decide(vocabulary, answered_lists(answered, after), answers, place)
+  outcome.answer_lines.extend(given.map((_, answer) => answer.line_number))
+  outcome
+}
+
+// Returns the answers, other than (keep), to what the plan lists.
+fn changes_for(plan: Plan, answers: Answers, place: Place) -> Map<Text, Answer> {
+  var given = Map<Text, Answer>()
+  for listed in plan.listed() {
+    if answers.find(place, listed) is some(answer) and answer.choice is not :keep {
+      given[listed] = answer
+    }
+  }
+
+  given
 }
 
 fn paths_in(keywords: Keywords) -> List<List<Word>> {
@@ -89,6 +132,19 @@ fn planned_lists(plan: Plan, before: Keywords) -> Keywords {
       plan.paths.map(words.path_text)
     } else {
       plan.flat_list(as_words(items)).map(word => word.text)
+    }
+  }
+
+  after
+}
+
+fn answered_lists(answered: Answered, before: Keywords) -> Keywords {
+  var after = Keywords()
+  for property, items in before {
+    after[property] = if property is :paths {
+      answered.paths.map(words.path_text)
+    } else {
+      answered.flat_list(as_words(items)).map(word => word.text)
     }
   }
 

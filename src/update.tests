@@ -80,7 +80,7 @@ test "a photo ends up as if it had been tagged in the new tree" (tree: Tree) {
   added = new_words.keys().filter(word => not old_words.has(word))
   expect (update.contents else copy before.bytes)
     == photo_with(new_paths, kept + ["sepia"] + added).bytes
-  expect update.plan.questions.is_empty()
+  expect update.questions.is_empty()
 }
 
 // A photo whose lists needn't agree with each other, or with the vocabulary's spelling.
@@ -103,9 +103,7 @@ test "a muddled sidecar ends up in step, and is then left alone" (
   muddle: Muddle,
 ) {
   tree = vocabulary.parse(tree_text(lines))
-  before = muddle.text()
-  after = (Update(tree, before).contents else copy before.bytes).into_text()
-    else panic("the result is UTF-8")
+  (after, _) = saved(tree, muddle.text())
   expect Update(tree, after).contents is none
 
   lists = sidecar.parse(after).keywords()
@@ -121,11 +119,123 @@ test "a muddled sidecar ends up in step, and is then left alone" (
   }
 }
 
+// The text of a sidecar after a run, and that run's update.
+fn saved(tree: Vocabulary, text: Str, given: Answers = Answers()) -> (Text, Update) {
+  update = Update(tree, text, given)
+  contents = (update.contents else copy text.bytes).into_text() else panic("the result is UTF-8")
+  (contents, update)
+}
+
+// The answers hold everywhere, and the first is on line 2.
+fn answers_to(tree: Vocabulary, lines: [Text]) -> Answers {
+  answers.parse("/\n  {lines.join("\n  ")}", tree, _ => [])
+}
+
+fn Update.listed(self) -> List<Text> { @questions.map(question => question.text) + @unknown }
+
+type Reply = silent | keep | drop | keyword(u8)
+
+// Gives a reply to each word, and then to each of the photo's paths, before and after the update.
+fn reply_lines(tree: Vocabulary, update: Update, replies: [Reply; 12]) -> List<Text> {
+  paths = (update.after[:paths] + update.before[:paths]).map(path => path.lower_ascii())
+  var lines = List<Text>()
+  for at, subject in Set.of(Name.all.map(name => copy name.name) + paths).keys() {
+    right = match replies[at % replies.size] {
+      :silent => continue
+      :keep => "(keep)"
+      :drop => "(drop)"
+      :keyword(pick) => words.path_text(tree.keywords[Int(pick) % tree.keywords.size].path)
+    }
+
+    lines.push("{subject} -> {right}")
+  }
+
+  lines
+}
+
+// The added synonyms make more words fit two keywords, so that dropping a path can leave one to
+// list.
+fn clashing_tree(lines: [Line]) -> Vocabulary {
+  vocabulary.parse("{tree_text(lines)}Other\n  \{a}\n  \{b}")
+}
+
+test "answers do the same after an earlier run, and running again changes nothing" (
+  lines: List<Line>,
+  muddle: Muddle,
+  replies: [Reply; 12],
+) {
+  tree = clashing_tree(lines)
+  (updated, plain) = saved(tree, muddle.text())
+  given = answers_to(tree, reply_lines(tree, plain, replies))
+  (answered, direct) = saved(tree, muddle.text(), given)
+  later = Update(tree, updated, given)
+  expect later.after == direct.after and later.answer_lines == direct.answer_lines
+
+  again = Update(tree, answered, given)
+  expect again.contents is none and again.answer_lines.is_empty()
+  expect again.questions == direct.questions and Set.of(again.unknown) == Set.of(direct.unknown)
+  expect Update(tree, answered).contents is none
+}
+
+test "answers settle what's listed, and take nothing else but an answered path's words" (
+  lines: List<Line>,
+  muddle: Muddle,
+  replies: [Reply; 12],
+) {
+  tree = clashing_tree(lines)
+  plain = Update(tree, muddle.text())
+  all = reply_lines(tree, plain, replies)
+  line_for = Map.of(all, line => (line.cut(' ').0, line))
+  (answered, update) = saved(tree, muddle.text(), answers_to(tree, all))
+  changed = plain.listed()
+    .filter(text => line_for.get(text.lower_ascii()) is some(line) and not line.ends_with("(keep)"))
+  expect (update.after == plain.after) == changed.is_empty()
+
+  // Without the answers, the report would list just the same and what's kept.
+  left = Update(tree, answered).listed()
+  expect Set.of(update.listed())
+    == Set.of(left.filter(text => not line_for.has(text.lower_ascii())))
+  expect left.all(text => (line_for.get(text.lower_ascii()) else "(keep)").ends_with("(keep)"))
+
+  gone = plain.after[:paths].filter(path => not update.after[:paths].has(path))
+  expect gone == plain.after[:paths].filter(path => changed.has(path))
+  for path in update.after[:paths] {
+    expect plain.after[:paths].has(path)
+      or update.answer_lines.any(number => all[number - 2].ends_with("-> {path}"))
+  }
+
+  on_paths = Set.of(update.after[:paths].flat_map(path => words.keys(words.split_path(path))))
+  for word in plain.after[:flat] {
+    if update.after[:flat].has(word) { continue }
+    expect not on_paths.has(word) and (changed.has(word) or not gone.is_empty())
+  }
+}
+
+test "what an answer leaves to list is answered in the same run, in each flat list" {
+  tree = vocabulary.parse("Props\n  \{extras}\nProducts\n  Extras")
+  text = xmp(
+    bag("dc:subject", ["Props", "Taco"])
+      + bag("lr:weightedFlatSubject", ["extras", "EXTRAS", "Taco"])
+      + bag("lr:hierarchicalSubject", ["Props|Taco"])
+  )
+
+  dropped = Update(tree, text, answers_to(tree, ["Props|Taco -> (drop)"]))
+  expect dropped.listed() == ["extras", "EXTRAS"]
+  expect dropped.after[:paths].is_empty() and dropped.after[:flat].is_empty()
+
+  update =
+    Update(tree, text, answers_to(tree, ["extras -> Products|Extras", "Props|Taco -> (drop)"]))
+  expect update.answer_lines == [2, 3] and update.listed().is_empty()
+  expect update.after[:paths] == ["Products|Extras"]
+  expect update.after[:flat] == ["Products", "Extras"]
+  expect update.after[:weighted] == ["Extras", "Products"]
+}
+
 test "a word in only the weighted list is asked about too" {
   text = xmp(bag("dc:subject", ["sepia"]) + bag("lr:weightedFlatSubject", ["Wrap"]))
   update = Update(vocabulary.parse(studio), text)
   expect update.contents is none
-  expect update.plan.questions.map(question => question.text) == ["Wrap"]
+  expect update.questions.map(question => question.text) == ["Wrap"]
 }
 
 test "a damaged sidecar is refused, or else updated once and for all" (position: u16, byte: u8?) {
