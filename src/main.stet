@@ -1,9 +1,10 @@
-// keyword-tree VOCABULARY PATH... [--apply]
+// keyword-tree VOCABULARY PATH... [--answers FILE] [--apply]
 import cli
 import file_changes
 import io
 import scan
 import system
+import ./answers { Answers, Place }
 import ./outline
 import ./report { Report }
 import ./update { Update }
@@ -13,6 +14,7 @@ import ./vocabulary { Vocabulary }
 data Options {
   vocabulary: cli.File,  // the indented keyword tree, with its former names and synonyms
   paths: Paths,          // .xmp files, or folders to search for them
+  answers: cli.File?,    // what to do with the words and paths that the report lists
   apply: Bool,           // save the changes
 }
 
@@ -59,7 +61,7 @@ fn run(options: Options) -> u8 {
       and every _, path in found.sidecars { update_file(path: path) called }
   }
 
-  claim before update_file(_, _, should_save) { should_save == options.apply }
+  claim before update_file(should_save: should_save) { should_save == options.apply }
 
   // The exit code says when something needs review, unless it says that something failed.
   claim if succeeds and result != 3 {
@@ -80,6 +82,7 @@ fn run(options: Options) -> u8 {
   }
 
   tree = read_vocabulary(options.vocabulary.path())
+  given = if options.answers is some(file) { read_answers(file.path(), tree) } else { Answers() }
   var summary = Report(is_preview: not options.apply)
   search = find_sidecars(options.paths)
   for _, error in search.failures {
@@ -91,7 +94,7 @@ fn run(options: Options) -> u8 {
     summary.add_failure()
   }
 
-  for _, path in search.sidecars {
+  for real, path in search.sidecars {
     invariant summary.has_failures() or search.failures.is_empty()
     invariant summary.has_questions() == was_asked()
     invariant summary.has_failures() or update_file never failed
@@ -102,7 +105,7 @@ fn run(options: Options) -> u8 {
     }
 
     name = path.display()
-    update = update_file(tree, path, options.apply) catch e {
+    update = update_file(tree, given, answers.place_at(real), path, options.apply) catch e {
       complain(match e {
         io.Error(error) => error.unquoted()
         scan.ParseError(error) => "{name}:{error.line}: {error.message}"
@@ -152,6 +155,37 @@ fn read_vocabulary(path: Path) -> Vocabulary {
   }
 
   tree
+}
+
+fn read_answers(path: Path, tree: Vocabulary) -> Answers {
+  (text, real) = (io.read_text(path), io.real_path(path)) catch e {
+    fail Refusal { message: e.unquoted() }
+  }
+
+  (folder, _) = real.cut_last('/')
+  answers.parse(
+    text,
+    tree,
+    place => locate(folder, place),
+  ) catch answers.Mistake { line_number, problem } {
+    fail Refusal { message: "{path.display()}:{line_number}: {problem.message}" }
+  }
+}
+
+// Returns where one of the answers' places really is. That may be anywhere, so this only looks at
+// it, and never opens it.
+fn locate(folder: Str, place: Str) -> Place {
+  path =
+    system.any_path(if place.starts_with("/") { place } else { "{folder}/{place}" }).any_links()
+  {
+    stat = io.stat(path) else fail answers.Problem.no_such_place
+    real = io.real_path(path)
+    is_sidecar = stat.kind is :file and (is_xmp(place) or is_xmp(real))
+    if stat.kind is not :folder and not is_sidecar { fail answers.Problem.no_such_place }
+    answers.place_at(real)
+  } catch io.Error(_) {
+    fail answers.Problem.unreachable_place
+  }
 }
 
 // What the operands hold. Everything goes by its real path, so what's named twice counts once.
@@ -223,13 +257,21 @@ fn is_xmp(name: Str) -> Bool { name.lower_ascii().ends_with(".xmp") }
 // This leaves out trash folders, and the ._NAME.xmp files that a Mac puts on memory cards.
 fn is_hidden(name: Str) -> Bool { name.split('/').any(part => part.starts_with(".")) }
 
-fn update_file(tree: Vocabulary, path: Path, should_save: Bool) -> Update {
-  // The update is this vocabulary's, for what this file holds.
+fn update_file(
+  tree: Vocabulary,
+  given: Answers,
+  place: Place,
+  path: Path,
+  should_save: Bool,
+) -> Update {
+  // The update is by this vocabulary and these answers, for what this file holds.
   claim if succeeds {
     last file_changes.snapshot(read, _) returned seen
       and read == path
-      and last Update.new(used, text, _, _) returned update
+      and last Update.new(used, text, used_answers, used_place) returned update
       and identical(used, tree)
+      and identical(used_answers, given)
+      and used_place == place
       and seen.bytes == text.bytes
       and identical(update, result)
   }
@@ -242,7 +284,7 @@ fn update_file(tree: Vocabulary, path: Path, should_save: Bool) -> Update {
 
   seen = file_changes.snapshot(path)
   bytes = seen.bytes else fail io.error(path, :missing)
-  update = Update(tree, bytes.utf8() else fail io.error(path, :not_utf8))
+  update = Update(tree, bytes.utf8() else fail io.error(path, :not_utf8), given, place)
 
   if not should_save { return update }
 

@@ -122,6 +122,7 @@ fn wording(question: Question, vocabulary: Vocabulary) -> Text {
 // Returns the lines that say how one sidecar changes.
 pub fn changes(name: Str, update: Update) -> List<Text> {
   var lines: List<Text> = [shown(name)]
+  for number in update.answer_lines { lines.push("  = answer on line {number}") }
   for property in sidecar.Property.all {
     before = update.before.get(property) else continue
     after = update.after.get(property) else panic("an update keeps every list")
