@@ -3,6 +3,8 @@ import file_details
 import sim
 import server/scenarios { CommandResult, read_file, run_command, write_file }
 import ./samples { bag, photo, studio, xmp }
+import ./sidecar
+import ./words
 
 fn old_photo() -> Text { photo(["Stuff|Wrap"], ["Stuff", "Wrap"]) }
 
@@ -732,6 +734,60 @@ test "answers apply together, and then to what they leave to list" with scenario
 
     expect read_file("s/a.xmp") == photo(["Poses|Froggy"], ["Froggy", "Poses"])
     expect read_file("s/b.xmp") == photo(["Poses|Froggy"], ["extras", "Froggy", "Poses"])
+  })
+}
+
+// How a folder is named, by the answers or on the command line.
+type Spelling = plain | absolute | roundabout | linked
+
+fn spelled(folder: Folder, spelling: Spelling) -> Text {
+  match spelling {
+    :plain => copy folder.path
+    :absolute => "/here/{folder.path}"
+    :roundabout => "./lib/../{folder.path}/"
+    :linked => "links/{folder.name}"
+  }
+}
+
+type Spot { folder: Folder, spelling: Spelling, is_sidecar: Bool }
+type Spots = List<Spot> where it.size <= 6
+
+test "an answer reaches just the photos in its place, however that's spelled" (
+  spots: Spots,
+  named: Folder,
+  spelling: Spelling,
+) with scenarios {
+  with_tool(() => {
+    write_file("links/.keep", "")
+    for folder in Folder.all {
+      write_file("{folder.path}/a.xmp", photo([], ["Wrap"]))
+      make_link("links/{folder.name}", "../{folder.path}")
+    }
+
+    // Each place answers with a keyword of its own. They're kept by their plain paths.
+    keywords = vocabulary.parse(studio).keywords.map(keyword => words.path_text(keyword.path))
+    var text = "", chosen = Map<Text, Text>()
+    for at, spot in spots {
+      name = if spot.is_sidecar { "/a.xmp" } else { "/" }
+      if chosen.has(spot.folder.path + name) { continue }
+      chosen[spot.folder.path + name] = keywords[at]
+      text.add("{spelled(spot.folder, spot.spelling)}{name}\n  Wrap -> {keywords[at]}\n")
+    }
+
+    write_file("answers.txt", text)
+    result = run_command("tree.txt {spelled(named, spelling)} --answers answers.txt --apply")
+    expect result.stderr == ""
+    for folder in Folder.all {
+      name = "{folder.path}/a.xmp"
+      places =
+        chosen.keys().filter(place => name.starts_with(place) and is_searched(folder, [named]))
+      after = read_file(name) else panic("no sidecar is removed")
+      if places.max_by(place => place.size) is some(nearest) {
+        expect sidecar.parse(after).keywords()[:paths] == [chosen[nearest]]
+      } else {
+        expect after == photo([], ["Wrap"])
+      }
+    }
   })
 }
 

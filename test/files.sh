@@ -15,10 +15,11 @@ sidecar() {
     '</rdf:Description></rdf:RDF>'
 }
 
-# Runs the program with --apply on $1, and checks its exit code and its last line.
+# Runs the program with --apply on $1, and checks its exit code and its last line. $4 is the answers
+# file, if there is one.
 apply() {
   code=0
-  "$PROGRAM" tree.txt "$1" --apply > out 2> err || code=$?
+  "$PROGRAM" tree.txt "$1" ${4:+--answers "$4"} --apply > out 2> err || code=$?
   [ "$code $(tail -n 1 out)" = "$2 $3" ] || { echo "$1: exit code $code"; tail out err; exit 1; }
 }
 
@@ -80,6 +81,35 @@ rm linked/drive linked/loop
 [ ! -s err ]
 cmp new archive/b.xmp
 
+# A place goes by where it really is, even through a link that leaves the searched folder or comes
+# before a `..`. It's relative to where the answers file really is, and adds no sidecar to the run.
+mkdir -p asked/day/raws asked/other away
+for name in asked/day/a asked/day/b asked/other/c away/d; do sidecar Cloth > "$name.xmp"; done
+sidecar Cloth > cloth
+ln -s ../away asked/.away
+ln -s ../asked/day/raws away/raws
+ln -s ../asked/day/b.xmp away/favorite
+ln -s asked/answers.txt answers.txt
+printf '%s\n  Cloth|Wrap -> %s\n' \
+  .away Props .away/raws/.. 'Props|Wrap' "$PWD/away/favorite" '(keep)' > asked/answers.txt
+apply asked 1 '3 sidecars: 1 changed, 1 to review, 0 failed.' answers.txt
+cmp new asked/day/a.xmp
+for name in asked/day/b asked/other/c away/d; do cmp cloth "$name.xmp"; done
+
+# One place under two names is still one place, and a place has to be there just as it's written.
+printf 'asked/.away\n  Wrap -> (drop)\naway\n  Wrap -> (keep)\n' > bad.txt
+apply asked 2 '' bad.txt
+grep -q '^keyword-tree: bad.txt:4: ' err
+for place in none/../asked asked/day/a.xmp/ odd/pipe.xmp outside.cr3; do
+  echo "$place" > bad.txt
+  apply asked 2 '' bad.txt
+  grep -q "^keyword-tree: bad.txt:1: this place isn't an existing" err
+done
+ln -s loop loop
+echo loop > bad.txt
+apply asked 2 '' bad.txt
+grep -q "^keyword-tree: bad.txt:1: this place can't be looked at" err
+
 # Thousands of photos, and a vocabulary of thousands of keywords.
 seq 5000 | sed 's/^/Client /' >> tree.txt
 text=$(cat old)
@@ -90,3 +120,13 @@ done
 apply library 0 '3,000 sidecars: 3,000 changed, 0 to review, 0 failed.'
 cmp new library/30/100.xmp
 apply library 0 '3,000 sidecars: 0 changed, 0 to review, 0 failed.'
+
+# An answer for each of thousands of photos, and thousands more for all of them.
+text=$(cat cloth)
+for name in library/*/*.xmp; do
+  printf '%s\n' "$text" > "$name"
+  printf '%s\n  Cloth|Wrap -> Props|Wrap\n' "$name"
+done > many.txt
+{ echo .; seq 5000 | sed 's/.*/  Word & -> Client &/'; } >> many.txt
+apply library 0 '3,000 sidecars: 3,000 changed, 0 to review, 0 failed.' many.txt
+cmp new library/30/100.xmp
