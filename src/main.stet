@@ -20,7 +20,9 @@ data Options {
 
 type Paths = List<cli.File> where it.size > 0
 
-Options is cli.Cli { vocabulary as "VOCABULARY", paths as "PATH" }
+Options is cli.Cli {
+  vocabulary as "VOCABULARY", paths as "PATH", answers as "--answers FILE"
+}
 
 // Why the run couldn't start.
 type Refusal { message: Text }
@@ -158,26 +160,23 @@ fn read_vocabulary(path: Path) -> Vocabulary {
 }
 
 fn read_answers(path: Path, tree: Vocabulary) -> Answers {
-  (text, real) = (io.read_text(path), io.real_path(path)) catch e {
-    fail Refusal { message: e.unquoted() }
-  }
-
-  (folder, _) = real.cut_last('/')
-  answers.parse(
-    text,
-    tree,
-    place => locate(folder, place),
-  ) catch answers.Mistake { line_number, problem } {
-    fail Refusal { message: "{path.display()}:{line_number}: {problem.message}" }
+  text = io.read_text(path) catch e { fail Refusal { message: e.unquoted() } }
+  answers.parse(text, tree, place => locate(place, path)) catch mistake {
+    fail Refusal { message: "{path.display()}:{mistake.line_number}: {mistake.problem.message}" }
   }
 }
 
 // Returns where one of the answers' places really is. That may be anywhere, so this only looks at
 // it, and never opens it.
-fn locate(folder: Str, place: Str) -> Place {
-  path =
-    system.any_path(if place.starts_with("/") { place } else { "{folder}/{place}" }).any_links()
+fn locate(place: Str, answers_file: Path) -> Place {
   {
+    start = if place.starts_with("/") {
+      ""
+    } else {
+      "{io.real_path(answers_file).cut_last('/').0}/"
+    }
+
+    path = system.any_path(start + place).any_links()
     stat = io.stat(path) else fail answers.Problem.no_such_place
     real = io.real_path(path)
     is_sidecar = stat.kind is :file and (is_xmp(place) or is_xmp(real))

@@ -96,6 +96,10 @@ apply asked 1 '3 sidecars: 1 changed, 1 to review, 0 failed.' answers.txt
 cmp new asked/day/a.xmp
 for name in asked/day/b asked/other/c away/d; do cmp cloth "$name.xmp"; done
 
+# Answers can come from a pipe, which has no folder, if their places are absolute.
+printf '%s\n  Cloth|Wrap -> (keep)\n' "$PWD" |
+  apply asked 0 '3 sidecars: 0 changed, 0 to review, 0 failed.' /dev/stdin
+
 # One place under two names is still one place, and a place has to be there just as it's written.
 printf 'asked/.away\n  Wrap -> (drop)\naway\n  Wrap -> (keep)\n' > bad.txt
 apply asked 2 '' bad.txt
