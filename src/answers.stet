@@ -26,10 +26,38 @@ pub type Answers {
   by_subject: Map<List<Text>, Map<Place, Answer>> = Map(),
 }
 
-pub fn Answers.new() -> Answers { Answers {} }
+pub spec fn Answers.is_empty(self) -> Bool { @by_subject.is_empty() }
+
+// What this very place says about a word or a path, by its keys.
+spec fn Answers.given_at(self, place: [Text], subject: [Text]) -> Answer? {
+  (try @by_subject.get(subject)).get(place)
+}
+
+pub fn Answers.new() -> Answers {
+  claim result.is_empty()
+
+  Answers {}
+}
 
 // Returns the nearest answer for a word or a path that a sidecar's report lists.
 pub fn Answers.find(self, sidecar: [Text], listed: Str) -> Answer? {
+  spec subject = subject_of(listed)
+
+  // It's from a place that holds the sidecar, and none of the places inside that one has an answer.
+  claim if result is some(answer) {
+    any depth in 0..=sidecar.size {
+      @given_at(sidecar[..depth], subject) == answer and every deeper in depth + 1..=sidecar.size {
+        @given_at(sidecar[..deeper], subject) is none
+      }
+    }
+  }
+
+  claim if result is none {
+    every depth in 0..=sidecar.size { @given_at(sidecar[..depth], subject) is none }
+  }
+
+  claim if @is_empty() { result is none }
+
   places = try @by_subject.get(subject_of(listed))
   for depth in reverse 0..sidecar.size + 1 {
     if places.get(sidecar[..depth]) is some(answer) { return answer }

@@ -65,6 +65,19 @@ fn run(options: Options) -> u8 {
 
   claim before update_file(should_save: should_save) { should_save == options.apply }
 
+  // Each gets the answers for where it really is. A mistake in them stops the run before it saves.
+  claim before update_file(_, used, place, path, _) {
+    last find_sidecars returned found
+      and (any real, its_path in found.sidecars {
+        its_path == path and place == answers.place_at(real)
+      })
+      and if options.answers is none {
+        used.is_empty()
+      } else {
+        last read_answers returned read and identical(used, read)
+      }
+  }
+
   // The exit code says when something needs review, unless it says that something failed.
   claim if succeeds and result != 3 {
     update_file never failed and result == if was_asked() { 1 } else { 0 }

@@ -116,8 +116,16 @@ pub fn Plan.new(vocabulary: Vocabulary, paths: [List<Word>], flat: [Word]) -> Pl
   }
 }
 
-// Returns the paths and flat words that the report has, whether for review or as unknown.
-pub fn Plan.listed(self) -> List<Text> { @questions.map(question => question.text) + @unknown }
+// The report has this path or flat word, whether for review or as unknown.
+pub spec fn Plan.lists(self, text: Str) -> Bool {
+  @unknown.has(text) or @questions.any(question => question.text == text)
+}
+
+pub fn Plan.listed(self) -> List<Text> {
+  claim every text: Text { result.has(text) == @lists(text) }
+
+  @questions.map(question => question.text) + @unknown
+}
 
 // Returns what one of the photo's flat lists becomes. New words go at the end.
 pub fn Plan.flat_list(self, list: [Word]) -> List<Word> {

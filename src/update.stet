@@ -1,5 +1,5 @@
 // Applies the vocabulary, and then the answers, to the text of one sidecar.
-import ./answers { Answer, Answers, Place }
+import ./answers { Answer, Answers, Choice, Place }
 import ./plan { Answered, Plan, Question }
 import ./sidecar { Keywords, Property }
 import ./vocabulary { Vocabulary }
@@ -41,6 +41,15 @@ pub fn Update.new(
   claim if succeeds { (result.contents is none) == (result.after == result.before) }
   claim if succeeds and result.contents is some(bytes) { reads_back(bytes, result.after) }
 
+  // Each question is left for the report, unless it's answered with (keep).
+  claim if succeeds {
+    every question: Question {
+      result.questions.has(question)
+        == (decided.plan.questions.has(question)
+          and answers.find(place, question.text)?.choice != Choice.keep)
+    }
+  }
+
   file = sidecar.parse(text)
   before = file.keywords()
   Outcome { plan, after, answer_lines } = decide(vocabulary, before, answers, place)
@@ -67,19 +76,68 @@ type Outcome { plan: Plan, after: Keywords, answer_lines: Set<Int> }
 // run saved those. Each answer settles what it's for, but an answered path can leave a synonym to
 // list. So there are up to two rounds of them.
 fn decide(vocabulary: Vocabulary, lists: Keywords, answers: Answers, place: Place) -> Outcome {
+  spec first = Plan(vocabulary, paths_in(lists), flat_words_in(lists))
+  spec updated = planned_lists(first, lists)
+  spec changes = changes_for(first, answers, place)
+
+  // Unless an answer here is for something that's listed, the vocabulary's update is all there is.
+  claim if has_no_change(first, answers, place) {
+    identical(result.plan, first)
+      and identical(result.after, updated)
+      and result.answer_lines.is_empty()
+  }
+
+  // Otherwise those answers are carried out on that update, and the rest is decided from there.
+  claim if not changes.is_empty() {
+    identical(
+      result.after,
+      decide(
+        vocabulary,
+        answered_lists(Answered(vocabulary, first.paths, flat_words_in(updated), changes), updated),
+        answers,
+        place,
+      ).after,
+    )
+  }
+
+  // In the end the lists and the questions are one plan's, and no answer is left to apply.
+  claim any last: Keywords {
+    identical(result.plan, Plan(vocabulary, paths_in(last), flat_words_in(last)))
+      and identical(result.after, planned_lists(result.plan, last))
+  }
+
+  claim has_no_change(result.plan, answers, place)
+
   plan = Plan(vocabulary, paths_in(lists), flat_words_in(lists))
   after = planned_lists(plan, lists)
   given = changes_for(plan, answers, place)
   if given.is_empty() { return Outcome { plan, after, answer_lines: Set() } }
 
+  prove given.has(given.keys()[0])
   answered = Answered(vocabulary, plan.paths, flat_words_in(after), given)
   var outcome = decide(vocabulary, answered_lists(answered, after), answers, place)
   outcome.answer_lines.extend(given.map((_, answer) => answer.line_number))
   outcome
 }
 
+spec fn has_no_change(plan: Plan, answers: Answers, place: Place) -> Bool {
+  every listed: Text {
+    if plan.lists(listed) { not is_change(answers.find(place, listed)) }
+  }
+}
+
+spec fn is_change(found: Answer?) -> Bool { found is some(answer) and answer.choice is not :keep }
+
 // Returns the answers, other than (keep), to what the plan lists.
 fn changes_for(plan: Plan, answers: Answers, place: Place) -> Map<Text, Answer> {
+  claim every listed, answer in result {
+    plan.lists(listed) and answers.find(place, listed) == answer and is_change(answer)
+  }
+
+  claim every listed: Text {
+    if plan.lists(listed) and is_change(answers.find(place, listed)) { result.has(listed) }
+  }
+
   var given = Map<Text, Answer>()
   for listed in plan.listed() {
     if answers.find(place, listed) is some(answer) and answer.choice is not :keep {
@@ -139,8 +197,23 @@ fn planned_lists(plan: Plan, before: Keywords) -> Keywords {
 }
 
 fn answered_lists(answered: Answered, before: Keywords) -> Keywords {
+  claim every property: Property { result.has(property) == before.has(property) }
+  claim if before.has(:paths) {
+    result.get(:paths) == answered.paths.map(path => words.path_text(path))
+  }
+
+  claim every property, items in before {
+    if property is not :paths {
+      result.get(property) == answered.flat_list(as_words(items)).map(word => word.text)
+    }
+  }
+
   var after = Keywords()
   for property, items in before {
+    invariant if before.has(:paths) and not _rest.has(:paths) {
+      after.get(:paths) == answered.paths.map(path => words.path_text(path))
+    }
+
     after[property] = if property is :paths {
       answered.paths.map(words.path_text)
     } else {

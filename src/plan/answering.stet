@@ -16,25 +16,82 @@ pub fn Answered.new(
   flat: [Word],
   given: Map<Text, Answer>,
 ) -> Answered {
+  // A path stays unless it's answered, and a current path always does.
+  claim every path in paths {
+    if not is_answered(vocabulary, path, given) { result.paths.has(path) }
+  }
+
+  // Each keyword that's chosen is given, and the photo gets no other path.
+  claim every id, keyword in vocabulary.keywords {
+    if is_chosen_for_path(vocabulary, paths, given, id) { result.paths.has(keyword.path) }
+  }
+
+  claim every id, keyword in vocabulary.keywords {
+    if is_chosen_for_word(vocabulary, paths, flat, given, id) { is_tagged(result.paths, keyword) }
+  }
+
+  claim every new in result.paths {
+    (paths.has(new) and not is_answered(vocabulary, new, given))
+      or any id, keyword in vocabulary.keywords {
+        keyword.path == new
+          and (is_chosen_for_path(vocabulary, paths, given, id)
+            or is_chosen_for_word(vocabulary, paths, flat, given, id))
+      }
+  }
+
+  // A flat word goes if it's answered or would go after a move, unless a remaining path needs it.
+  claim every word in flat {
+    result.obsolete.has(word.key)
+      == (not is_needed(vocabulary, result.paths, word.key)
+        and (is_replaceable(vocabulary, paths, word)
+          or (not is_needed(vocabulary, paths, word.key)
+            and flat.any(same => same.key == word.key and has_change(given, same.text)))))
+  }
+
   moved = paths.filter_map(path => answered_path(vocabulary, path, given))
+  prove every new in moved {
+    (paths.has(new) and not is_answered(vocabulary, new, given))
+      or any id, keyword in vocabulary.keywords {
+        keyword.path == new and is_chosen_for_path(vocabulary, paths, given, id)
+      }
+  }
+
   explained = keys_explained_by(vocabulary, paths)
   bare = flat.filter(word => not explained.has(word.key))
   assigned = bare.filter_map(word => chosen_keyword(word, given))
+  prove every id in assigned { is_chosen_for_word(vocabulary, paths, flat, given, id) }
   new_paths = with_paths_for(vocabulary, assigned, moved)
   needed = keys_explained_by(vocabulary, new_paths)
-  replaced = bare.filter(word => is_replaced(word, given) and not needed.has(word.key))
-  var obsolete = obsolete_keys(vocabulary, flat, keys_on(paths), explained, needed)
-  obsolete.extend(words.keys(replaced))
-  Answered { paths: new_paths, obsolete }
+  obsolete = obsolete_keys(vocabulary, flat, keys_on(paths), explained, needed)
+  answered = answered_keys(bare, given)
+  prove every word in flat {
+    if not is_needed(vocabulary, paths, word.key) and has_change(given, word.text) {
+      bare.has(word) and answered.has(word.key)
+    }
+  }
+
+  Answered { paths: new_paths, obsolete: obsolete.union(answered.difference(needed)) }
 }
 
 // Returns the words that stay in one of the photo's flat lists.
 pub fn Answered.flat_list(self, list: [Word]) -> List<Word> {
+  claim every word: Word {
+    result.has(word) == (list.has(word) and not @obsolete.has(word.key))
+  }
+
   list.filter(word => not @obsolete.has(word.key))
 }
 
 // Returns none if the path is dropped.
 fn answered_path(vocabulary: Vocabulary, path: [Word], given: Map<Text, Answer>) -> List<Word>? {
+  claim if not is_answered(vocabulary, path, given) {
+    result is some(new) and new == path
+  } else if given.get(words.path_text(path))?.choice is some(:keyword(id)) {
+    id < vocabulary.keywords.size and result == vocabulary.keywords[id].path
+  } else {
+    result is none
+  }
+
   // A current path isn't listed, though a flat word with the same text may be.
   if vocabulary.keyword_at(path) is not none { return copy path }
   answer = given.get(words.path_text(path)) else return copy path
@@ -49,6 +106,12 @@ fn chosen_keyword(word: Word, given: Map<Text, Answer>) -> Id? {
   if given.get(word.text)?.choice is some(:keyword(id)) { id } else { none }
 }
 
-fn is_replaced(word: Word, given: Map<Text, Answer>) -> Bool {
-  given.get(word.text) is some(answer) and answer.choice is not :keep
+// Returns the keys of the words that are replaced or dropped.
+fn answered_keys(bare: [Word], given: Map<Text, Answer>) -> Set<Text> {
+  claim every key: Text {
+    result.has(key) == bare.any(word => word.key == key and has_change(given, word.text))
+  }
+
+  changed = bare.filter(word => given.get(word.text) is some(answer) and answer.choice is not :keep)
+  Set.of(words.keys(changed))
 }

@@ -136,6 +136,37 @@ pub proof fn second_plan_changes_nothing(
   flat_list_is_in_step(vocabulary, first.paths, new_flat, once)
 }
 
+// The plan that follows the answers adds and removes no path. So a word that a dropped path leaves
+// behind can't bring a keyword back. `paths` are an earlier plan's, with nowhere else to go.
+pub proof fn answers_leave_nothing_to_guess(
+  vocabulary: Vocabulary,
+  paths: [List<Word>],
+  flat: [Word],
+  given: Map<Text, Answer>,
+  new_flat: [Word],
+) {
+  require every path in paths { becomes(vocabulary, path, path) }
+  require Answered(vocabulary, paths, flat, given) returns _
+
+  spec answered = Answered(vocabulary, paths, flat, given)
+
+  require answered.flat_list(flat) returns _
+  require every word in new_flat { answered.flat_list(flat).has(word) }
+  require Plan(vocabulary, answered.paths, new_flat) returns _
+
+  spec next = Plan(vocabulary, answered.paths, new_flat)
+  claim every path in answered.paths { next.paths.has(path) }
+  claim every path in next.paths { answered.paths.has(path) }
+
+  prove every id, keyword in vocabulary.keywords {
+    becomes(vocabulary, keyword.path, keyword.path)
+  } by {
+    current_path_stays(vocabulary, id, [])
+  }
+
+  prove is_settled(vocabulary, answered.paths, new_flat)
+}
+
 proof fn sure_word_vouches(vocabulary: Vocabulary, word: Word, id: Id) {
   require vocabulary.is_sure_meaning(word, id)
   claim vouches_for(vocabulary, word, id)

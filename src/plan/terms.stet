@@ -151,3 +151,39 @@ spec fn is_settled(vocabulary: Vocabulary, paths: [List<Word>], flat: [Word]) ->
     if has_sure_meaning(vocabulary, word) { is_needed(vocabulary, paths, word.key) }
   }
 }
+
+spec fn has_change(given: Map<Text, Answer>, text: Str) -> Bool {
+  given.get(text) is some(answer) and answer.choice is not :keep
+}
+
+spec fn chooses(given: Map<Text, Answer>, text: Str, id: Int) -> Bool {
+  given.get(text) is some(answer) and answer.choice is :keyword(chosen) and chosen == id
+}
+
+// The path isn't a current one, and an answer replaces or drops it.
+spec fn is_answered(vocabulary: Vocabulary, path: [Word], given: Map<Text, Answer>) -> Bool {
+  has_change(given, path.map(word => word.text).join("|"))
+    and not vocabulary.keywords.any(keyword => is_at(keyword, words.keys_in(path)))
+}
+
+spec fn is_chosen_for_path(
+  vocabulary: Vocabulary,
+  paths: [List<Word>],
+  given: Map<Text, Answer>,
+  id: Int,
+) -> Bool {
+  paths.any(
+    path => is_answered(vocabulary, path, given)
+      and chooses(given, path.map(word => word.text).join("|"), id)
+  )
+}
+
+spec fn is_chosen_for_word(
+  vocabulary: Vocabulary,
+  paths: [List<Word>],
+  flat: [Word],
+  given: Map<Text, Answer>,
+  id: Int,
+) -> Bool {
+  flat.any(word => not is_needed(vocabulary, paths, word.key) and chooses(given, word.text, id))
+}
