@@ -33,8 +33,8 @@ That's a preview, which saves nothing:
     Nothing was saved. To save, add --apply.
 
 With `--apply` it saves the changes, and keeps no backups. Close your photo editor first, and
-afterwards have it read the metadata from the files. To settle a question, give those photos the right
-keyword in your editor, or add a `was:` line, and run it again.
+afterwards have it read the metadata from the files. To settle a question, [answer it](#answering-the-report),
+give those photos the right keyword in your editor, or add a `was:` line, and run it again.
 
 Name any number of folders or .xmp files. Folders are searched to any depth, without hidden names.
 A sidecar that can't be read or saved is reported and left, and the rest are done. Sidecars have to be
@@ -48,8 +48,61 @@ anyway, so name the link too. Hidden links, and links to other files such as raw
 |-|-|
 | 0 | There's nothing to review. |
 | 1 | Some keywords need review. |
-| 2 | It didn't start, because of the arguments or the vocabulary. |
+| 2 | It didn't start, because of the arguments, the vocabulary or the answers. |
 | 3 | Some sidecars or folders couldn't be read or saved, or a link wasn't followed. |
+
+## Answering the report
+
+A `was:` line speaks for every photo. An answer speaks for one folder or one photo.
+
+1. Preview, as above, and see what's listed under "To review" and "Not in the vocabulary".
+2. Write your answers in a file, as in example/answers.txt:
+
+       .
+           sepia -> (keep)
+       shoot
+           Wrap -> Props|Wrap
+
+3. Preview with them, and add to them until nothing is left that you care about.
+
+       tmp/main example/keywords.txt example/shoot --answers example/answers.txt
+
+   Each photo shows the answers that changed it, and the lists have only what's unanswered:
+
+       ...
+       example/shoot/IMG_0002.xmp
+         = answer on line 5
+         + path Props|Baskets
+         + path Props|Wrap
+         - flat Basket
+         + flat Props
+         + flat Baskets
+       2 sidecars: 2 would change, 0 to review, 0 failed.
+       Nothing was saved. To save, add --apply.
+
+4. Run the same command with `--apply`. Keep the file, since a run without it lists what you kept again.
+
+An unindented line is a place: a folder, with everything below it, or one sidecar. It's absolute, or
+relative to the answers file's folder, and goes by where things really are, however they're spelled or
+linked. It adds no sidecars to the run. Each indented line is an answer for the place above, split at its
+first `->`. Comments, blank lines, capitals and spaces around words work as in the vocabulary.
+
+The left side is a whole word or path, as the report lists it. The right side is one of these:
+
+| Answer | What it does |
+|-|-|
+| A keyword's whole current path | Replaces a path where it stands. Replaces a flat word, and brings the keyword's path as a bare keyword does. |
+| `(drop)` | Removes the word or path. |
+| `(keep)` | Leaves it, and stops listing it. |
+
+Each photo is first updated by the vocabulary. Answers then apply, all together, to just what the report
+would list for that photo, and the nearest place wins: the sidecar, then the deepest folder. The flat
+lists follow as after any move, so a word that a remaining path needs stays, even if it's dropped. If
+that leaves something new to list, answers apply to it too. An answer that matches nothing is fine.
+
+A mistake stops the run before anything is saved, and names the first bad line. That includes a place
+that isn't an existing folder or .xmp file, a former path or a synonym on the right, and a second answer
+to the same thing for the same place.
 
 ## The vocabulary
 
@@ -92,8 +145,9 @@ reported too.
 
 ## What's proved, and what's tested
 
-These are proved for every input, given what was read from the vocabulary and the sidecar. They don't
-say that a run never panics.
+These are proved for every input, given what was read from the vocabulary, the answers and the sidecar.
+They don't say that a run never panics. Paths, Each flat list and Questions are about the vocabulary's
+update, which comes before a photo's answers and again after them.
 
 **The rest of the file**
 - The new contents differ from the old only in the places of the keyword lists, or where a missing
@@ -126,14 +180,30 @@ say that a run never panics.
   one of the photo's old paths or a new one needs it. So does a bare one that may be a leftover, unless
   a new path needs it. A path is asked about if it has some of the vocabulary's words but doesn't lead
   to one keyword, or is a bare keyword that may be a leftover. Nothing else is.
-- The printed report has a line for each question of each sidecar that didn't fail. Unless the exit code
-  is 3, no sidecar failed and the search listed no folder or link as a failure, and it's 1 exactly when
-  there's a question.
+
+**Answers**
+- A word or a path gets the answer of the nearest place that holds the sidecar and has one, and never
+  any other place's. Finding where places and sidecars really are is only tested.
+- If nothing that's listed for a photo has an answer other than `(keep)`, it gets just the vocabulary's
+  update. Otherwise only the answers to what's listed are carried out, until none is left.
+- Answers never take a current path, or one that isn't answered. Each keyword that's chosen ends up on a
+  path, and they give no other path.
+- They remove a flat word if, and only if, no remaining path needs it, and it's answered or would go
+  after a move.
+- Planning from the paths and words that they leave adds and removes no path. So a dropped path's words
+  can't bring a keyword back.
+
+**The report**
+- It has a line for each question that's left at the end, of each sidecar that didn't fail, unless that's
+  answered with `(keep)`. Unless the exit code is 3, no sidecar failed and the search listed no folder or
+  link as a failure, and it's 1 exactly when there's such a question.
 
 **Saving**
 - The plan is made from all of the sidecar's paths and flat words, and the new lists are the plan's.
+  After answers, they're those of the plan that follows.
 - The only thing that's ever saved is the update of what that sidecar was read to hold. With `--apply`,
-  each sidecar that was found and has a change is saved, or else fails. A preview saves nothing.
+  each sidecar that was found and has a change is saved, or else fails. A preview saves nothing, and nor
+  does a run whose answers were refused.
 - Planning again from the new lists adds and removes no path and no word.
 
 Two things are checked on every sidecar that changes, before it's saved: that what's written in a list's
@@ -141,13 +211,17 @@ place is that list and nothing else, and that the new file reads back with the p
 either is false, the run stops with a panic.
 
 Only tested:
-- Reading the vocabulary, and which spellings count as the same word.
+- Reading the vocabulary and the answers, and which spellings count as the same word.
 - That the XML reader sees every tag and decodes text correctly, and that it picks the right lists by
   their namespace and depth.
 - Finding the sidecars, the folders that can't be searched and the links that count as failures.
-- The rest of the report: its wording, the changes and totals that it shows, which sidecars it names
-  under a question, and the choices that it offers for a path.
-- The order and layout of the new lists, and that a second run leaves every byte as it is.
+- The rest of the report: its wording, the changes, answers and totals that it shows, which sidecars it
+  names under a question, and the choices that it offers for a path. So is what it lists as not in the
+  vocabulary, and thus which of those words and paths can be answered.
+- The order and layout of the new lists, and that a second run, with the same answers or none, leaves
+  every byte as it is.
+- That the keywords end up the same whether or not an earlier run applied the vocabulary alone, and
+  that they mean the same as they're handed, as text, between the vocabulary's update and the answers.
 - That a crash, a power cut or a second run at the same time leaves each sidecar whole. An edit that
   another program saves during a run is kept, unless it lands in the instant before the new file takes
   the old one's place.
