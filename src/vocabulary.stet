@@ -319,8 +319,6 @@ pub proof fn sure_word_is_passed(
   prove every other in 0..vocabulary.keywords.size {
     if vocabulary.could_mean(cut, other, false) { other == id }
   }
-
-  prove if at + 1 == former.size { goes_by(owner, word.key) }
 }
 
 // A path passes each keyword that it runs through, so those keywords keep their synonyms.
