@@ -58,6 +58,7 @@ A `was:` line speaks for every photo. An answer speaks for one folder or one pho
 1. Preview, as above, and see what's listed under "To review" and "Not in the vocabulary".
 2. Write your answers in a file, as in example/answers.txt:
 
+       # What each shoot meant. Places are relative to this file's folder.
        .
            sepia -> (keep)
        shoot
