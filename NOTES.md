@@ -68,6 +68,9 @@
 - An answer is for a flat word and a path alike, but only for the one that's listed. So
   `Poses|Froggy -> (drop)` takes that text out of a flat list, and leaves the current path.
 - Paths that answers bring go after those that the vocabulary brings, in the flat words' order.
+- A word that the vocabulary's update leaves stays in its place if a path needs it in the end, even one
+  that came from answering what other answers left to list. But a heading or a synonym that the
+  vocabulary's update removes isn't brought back by an answer's path, because of rule 11.
 - A word that's answered with `(keep)` still goes with a path that's dropped or replaced, and takes the
   vocabulary's spelling once a path has it.
 - `(drop)` and `(keep)` can have any capitals, and never name a keyword. A heading is written without

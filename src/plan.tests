@@ -196,7 +196,7 @@ fn Photo.answered(self, lines: Str, text: Str = studio) -> Photo {
     if all.find([], listed) is some(answer) { given[listed] = answer }
   }
 
-  answered = Answered(tree, items(@paths).map(words.split_path), @words(), given)
+  answered = Answered(tree, items(@paths).map(words.split_path), @words(), given, Set())
   photo = Photo {
     paths: answered.paths.map(words.path_text).join(", "),
     flat: answered.flat_list(@words()).map(word => word.text).join(", "),

@@ -69,55 +69,90 @@ pub fn Update.new(
   }
 }
 
-// `plan` is the last one, whose only answers are (keep).
-type Outcome { plan: Plan, after: Keywords, answer_lines: Set<Int> }
+// `plan` is the latest, and `after` is what it makes of the lists.
+type Outcome { plan: Plan, after: Keywords, answer_lines: Set<Int> = Set() }
 
 // Answers see only the lists that the vocabulary leaves, so it's all the same whether an earlier
-// run saved those. Each answer settles what it's for, but an answered path can leave a synonym to
-// list. So there are up to two rounds of them.
+// run saved those.
 fn decide(vocabulary: Vocabulary, lists: Keywords, answers: Answers, place: Place) -> Outcome {
-  spec first = Plan(vocabulary, paths_in(lists), flat_words_in(lists))
-  spec updated = planned_lists(first, lists)
-  spec changes = changes_for(first, answers, place)
+  spec first = planned(vocabulary, lists)
 
   // Unless an answer here is for something that's listed, the vocabulary's update is all there is.
-  claim if has_no_change(first, answers, place) {
-    identical(result.plan, first)
-      and identical(result.after, updated)
-      and result.answer_lines.is_empty()
-  }
+  claim if has_no_change(first.plan, answers, place) { identical(result, first) }
+  claim identical(result, with_answers(vocabulary, answers, place, first.after, Set(), first))
 
-  // Otherwise those answers are carried out on that update, and the rest is decided from there.
+  // In the end the lists and the questions are one plan's, and no answer is left to apply.
+  claim is_planned(vocabulary, result) and has_no_change(result.plan, answers, place)
+
+  plain = planned(vocabulary, lists)
+  with_answers(vocabulary, answers, place, plain.after, Set(), plain)
+}
+
+fn planned(vocabulary: Vocabulary, lists: Keywords) -> Outcome {
+  claim identical(result.plan, Plan(vocabulary, paths_in(lists), flat_words_in(lists)))
+  claim identical(result.after, planned_lists(result.plan, lists))
+  claim is_planned(vocabulary, result) and result.answer_lines.is_empty()
+
+  plan = Plan(vocabulary, paths_in(lists), flat_words_in(lists))
+  Outcome { after: planned_lists(plan, lists), plan }
+}
+
+// Each answer settles what it's for, but an answered path can leave a synonym to list. So there are
+// up to two rounds. Each takes its words from the lists as the vocabulary `updated` them, so that a
+// word that the first round `removed` stays if the second brings a path that needs it.
+fn with_answers(
+  vocabulary: Vocabulary,
+  answers: Answers,
+  place: Place,
+  updated: Keywords,
+  removed: Set<Text>,
+  take so_far: Outcome,
+) -> Outcome {
+  spec changes = changes_for((old so_far).plan, answers, place)
+  spec round = Answered(
+    vocabulary,
+    (old so_far).plan.paths,
+    flat_words_in((old so_far).after),
+    changes,
+    removed,
+  )
+
+  claim if has_no_change((old so_far).plan, answers, place) { identical(result, old so_far) }
+
+  // Otherwise those answers are carried out, and the rest is decided from there.
   claim if not changes.is_empty() {
     identical(
       result.after,
-      decide(
+      with_answers(
         vocabulary,
-        answered_lists(Answered(vocabulary, first.paths, flat_words_in(updated), changes), updated),
         answers,
         place,
+        updated,
+        round.obsolete,
+        planned(vocabulary, answered_lists(round, updated)),
       ).after,
     )
   }
 
-  // In the end the lists and the questions are one plan's, and no answer is left to apply.
-  claim any last: Keywords {
-    identical(result.plan, Plan(vocabulary, paths_in(last), flat_words_in(last)))
-      and identical(result.after, planned_lists(result.plan, last))
-  }
-
+  claim if is_planned(vocabulary, old so_far) { is_planned(vocabulary, result) }
   claim has_no_change(result.plan, answers, place)
 
-  plan = Plan(vocabulary, paths_in(lists), flat_words_in(lists))
-  after = planned_lists(plan, lists)
-  given = changes_for(plan, answers, place)
-  if given.is_empty() { return Outcome { plan, after, answer_lines: Set() } }
+  given = changes_for(so_far.plan, answers, place)
+  if given.is_empty() { return so_far }
 
   prove given.has(given.keys()[0])
-  answered = Answered(vocabulary, plan.paths, flat_words_in(after), given)
-  var outcome = decide(vocabulary, answered_lists(answered, after), answers, place)
+  answered = Answered(vocabulary, so_far.plan.paths, flat_words_in(so_far.after), given, removed)
+  next = planned(vocabulary, answered_lists(answered, updated))
+  var outcome = with_answers(vocabulary, answers, place, updated, answered.obsolete, next)
   outcome.answer_lines.extend(given.map((_, answer) => answer.line_number))
   outcome
+}
+
+spec fn is_planned(vocabulary: Vocabulary, outcome: Outcome) -> Bool {
+  any lists: Keywords {
+    identical(outcome.plan, Plan(vocabulary, paths_in(lists), flat_words_in(lists)))
+      and identical(outcome.after, planned_lists(outcome.plan, lists))
+  }
 }
 
 spec fn has_no_change(plan: Plan, answers: Answers, place: Place) -> Bool {

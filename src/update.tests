@@ -231,6 +231,13 @@ test "what an answer leaves to list is answered in the same run, in each flat li
   expect update.after[:weighted] == ["Extras", "Products"]
 }
 
+test "a heading or a synonym stays if a path from the second round of answers needs it" {
+  tree = vocabulary.parse("[Props]\n  \{extras}\n  \{gear}\nExtras")
+  text = photo(["Props|Taco"], ["Props", "gear", "Taco", "extras"])
+  update = Update(tree, text, answers_to(tree, ["Props|Taco -> (drop)", "extras -> Props"]))
+  expect update.contents == photo(["Props"], ["Props", "gear", "extras"]).bytes
+}
+
 test "a word in only the weighted list is asked about too" {
   text = xmp(bag("dc:subject", ["sepia"]) + bag("lr:weightedFlatSubject", ["Wrap"]))
   update = Update(vocabulary.parse(studio), text)

@@ -6,15 +6,17 @@ part of plan
 pub type Answered {
   pub readonly paths: List<List<Word>>,
   // The keys of the words that leave the flat lists.
-  obsolete: Set<Text>,
+  pub readonly obsolete: Set<Text>,
 }
 
-// `given` has the answers by the text that the report lists.
+// `given` has the answers by the text that the report lists. `removed` is what an earlier round
+// found obsolete, which a path from this one may need after all.
 pub fn Answered.new(
   vocabulary: Vocabulary,
   paths: [List<Word>],
   flat: [Word],
   given: Map<Text, Answer>,
+  removed: Set<Text>,
 ) -> Answered {
   // A path stays unless it's answered, and a current path always does.
   claim every path in paths {
@@ -43,9 +45,14 @@ pub fn Answered.new(
   claim every word in flat {
     result.obsolete.has(word.key)
       == (not is_needed(vocabulary, result.paths, word.key)
-        and (is_replaceable(vocabulary, paths, word)
+        and (removed.has(word.key)
+          or is_replaceable(vocabulary, paths, word)
           or (not is_needed(vocabulary, paths, word.key)
             and flat.any(same => same.key == word.key and has_change(given, same.text)))))
+  }
+
+  claim every key in removed {
+    result.obsolete.has(key) == not is_needed(vocabulary, result.paths, key)
   }
 
   moved = paths.filter_map(path => answered_path(vocabulary, path, given))
@@ -62,15 +69,25 @@ pub fn Answered.new(
   prove every id in assigned { is_chosen_for_word(vocabulary, paths, flat, given, id) }
   new_paths = with_paths_for(vocabulary, assigned, moved)
   needed = keys_explained_by(vocabulary, new_paths)
-  obsolete = obsolete_keys(vocabulary, flat, keys_on(paths), explained, needed)
-  answered = answered_keys(bare, given)
+  followed = obsolete_keys(vocabulary, flat, keys_on(paths), explained, needed)
+  answered = answered_keys(flat, given).difference(explained)
+  leaving = followed.union(answered).union(removed)
   prove every word in flat {
-    if not is_needed(vocabulary, paths, word.key) and has_change(given, word.text) {
-      bare.has(word) and answered.has(word.key)
+    if not needed.has(word.key) {
+      leaving.has(word.key)
+        == (removed.has(word.key)
+          or is_replaceable(vocabulary, paths, word)
+          or answered.has(word.key))
     }
   }
 
-  Answered { paths: new_paths, obsolete: obsolete.union(answered.difference(needed)) }
+  Answered { paths: new_paths, obsolete: unneeded(leaving, needed) }
+}
+
+fn unneeded(keys: Set<Text>, needed: Set<Text>) -> Set<Text> {
+  claim every key: Text { result.has(key) == (keys.has(key) and not needed.has(key)) }
+
+  keys.difference(needed)
 }
 
 // Returns the words that stay in one of the photo's flat lists.
@@ -107,11 +124,11 @@ fn chosen_keyword(word: Word, given: Map<Text, Answer>) -> Id? {
 }
 
 // Returns the keys of the words that are replaced or dropped.
-fn answered_keys(bare: [Word], given: Map<Text, Answer>) -> Set<Text> {
+fn answered_keys(flat: [Word], given: Map<Text, Answer>) -> Set<Text> {
   claim every key: Text {
-    result.has(key) == bare.any(word => word.key == key and has_change(given, word.text))
+    result.has(key) == flat.any(word => word.key == key and has_change(given, word.text))
   }
 
-  changed = bare.filter(word => given.get(word.text) is some(answer) and answer.choice is not :keep)
+  changed = flat.filter(word => given.get(word.text) is some(answer) and answer.choice is not :keep)
   Set.of(words.keys(changed))
 }

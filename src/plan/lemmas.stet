@@ -143,15 +143,18 @@ pub proof fn answers_leave_nothing_to_guess(
   paths: [List<Word>],
   flat: [Word],
   given: Map<Text, Answer>,
+  removed: Set<Text>,
+  list: [Word],
   new_flat: [Word],
 ) {
   require every path in paths { becomes(vocabulary, path, path) }
-  require Answered(vocabulary, paths, flat, given) returns _
+  require every word in list { flat.has(word) or removed.has(word.key) }
+  require Answered(vocabulary, paths, flat, given, removed) returns _
 
-  spec answered = Answered(vocabulary, paths, flat, given)
+  spec answered = Answered(vocabulary, paths, flat, given, removed)
 
-  require answered.flat_list(flat) returns _
-  require every word in new_flat { answered.flat_list(flat).has(word) }
+  require answered.flat_list(list) returns _
+  require every word in new_flat { answered.flat_list(list).has(word) }
   require Plan(vocabulary, answered.paths, new_flat) returns _
 
   spec next = Plan(vocabulary, answered.paths, new_flat)
