@@ -1,8 +1,12 @@
 # Notes
 
 ## Open questions
-- If the answers file is itself a link, which folder are its places relative to? I took the one that
-  the file is really in, so that it means the same however it's named.
+- Should `--no-synonyms` clear a synonym that's also the name of one of the photo's keywords, or a parent
+  on one of its paths? I keep it, because of rules 3 and 4. So if Props has the synonym `extras`, a photo
+  with `Props` and `Products|Extras` keeps `Extras`.
+- Should it clear a synonym that fits two keywords, if an answer takes away the path that it came with?
+  I clear it, and don't ask about it or apply an answer to it, because of rule 11: an earlier
+  `--no-synonyms` run without answers would have cleared it already.
 
 ## Rules that must always hold
 1. My editing settings, and everything else outside the keyword lists, stay byte for byte the same.
@@ -21,6 +25,8 @@
 10. An answer never changes a photo outside its place, or one whose report wouldn't list that word or
     path.
 11. The keywords end up the same whether or not I first applied the vocabulary without answers.
+12. `--no-synonyms` itself removes nothing but synonyms, and only from flat lists.
+13. Without `--no-synonyms`, every photo ends up as if there were no such option.
 
 ## Other rules
 - The vocabulary is written as Lightroom's keyword list, with `was:` lines added for former names.
@@ -29,8 +35,14 @@
   have.
 - Other programs' own lists, such as `digiKam:TagsList`, keep the old keywords. That's pointed out only
   for a sidecar that changes.
-- A synonym stays on a photo, since Lightroom puts synonyms in the flat list on purpose. A former name
-  is replaced.
+- Without `--no-synonyms`, a synonym stays on a photo, since Lightroom puts synonyms in the flat list on
+  purpose. A former name is replaced.
+- For `--no-synonyms`, a path that's left for review runs through a keyword only by its current path. So
+  `Newborn|Posing|Baskets` doesn't clear the synonyms of Poses, just as it doesn't bring `Poses`.
+- Being the last word of a path that's left for review doesn't hold a synonym in a flat list. Beside
+  `Poses|Swaddled`, the path `cocoon` stays and is asked about, and the flat word `cocoon` is cleared.
+- Synonyms are cleared before a photo's answers, and again after them. If an answer brings a keyword
+  whose name was just cleared as a synonym, that's a new flat word, which goes at the end.
 - A path that's in the vocabulary means itself. Failing that, a `was:` line that has the whole path
   wins over a renamed parent or a synonym.
 - A top-level keyword's path means itself too. The path `Approved` stays, with no question, even if
@@ -75,6 +87,7 @@
   vocabulary's spelling once a path has it.
 - `(drop)` and `(keep)` can have any capitals, and never name a keyword. A heading is written without
   its brackets in an answer.
+- If the answers file is a link, its places are relative to the folder that it's really in.
 - A place's capitals matter if they do on its disk. One that can't be looked at is a mistake, even if
   it has no answers.
 - A link is a sidecar's place if either its own name or its target's ends in .xmp.
