@@ -156,6 +156,14 @@ pub fn Plan.flat_list(self, list: [Word]) -> List<Word> {
   Set.of(kept + @names.values()).keys()
 }
 
+// Returns the keys of the synonyms that the flat lists can do without. A synonym may also be one of
+// the names that they need, or a parent on one of the paths, and then it isn't spare.
+pub fn Plan.spare_synonyms(self, vocabulary: Vocabulary) -> Set<Text> {
+  parents = parent_keys_on(@paths)
+  synonyms = synonyms_of(vocabulary, keywords_on(vocabulary, @paths))
+  synonyms.filter(key => not @names.has(key) and not parents.has(key))
+}
+
 fn Plan.respelled(self, word: Word) -> Word {
   claim result.key == word.key
 
@@ -300,6 +308,10 @@ fn keys_on(paths: [List<Word>]) -> Set<Text> {
   claim every key: Text { result.has(key) == is_on(paths, key) }
 
   Set.of(paths.flat_map(path => words.keys(path)))
+}
+
+fn parent_keys_on(paths: [List<Word>]) -> Set<Text> {
+  Set.of(paths.flat_map(path => words.keys(path[..path.size - 1])))
 }
 
 // A path accounts for each of its words in a flat list, and for their synonyms.

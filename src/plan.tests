@@ -1,4 +1,4 @@
-import ./samples { Line, Name, Names, joined, studio, tree_text }
+import ./samples { Line, Name, Names, gallery, joined, studio, tree_text }
 
 // Both lists are written with commas between their items.
 type Photo { paths: Text = "", flat: Text = "" }
@@ -185,6 +185,39 @@ test "a second update changes nothing" (lines: List<Line>, paths: List<Names>, f
   once = photo.updated(text)
   expect once.updated(text) == once
   expect Set.of(once.plan(text).questions) == Set.of(photo.plan(text).questions)
+}
+
+fn Photo.spare(self, text: Str = gallery) -> Text {
+  @plan(text).spare_synonyms(vocabulary.parse(text)).keys().join(", ")
+}
+
+test "the synonyms of each keyword that the new paths run through are spare" {
+  photo = each(
+    Photo { paths: "Poses|Swaddled" },
+    Photo { paths: "Newborn|Posing|Wrap|Tight" },
+    Photo { flat: "bundled" },
+  )
+
+  expect photo.spare() == "positions, bundled, cocoon"
+  expect Photo { paths: "Release|Print|Yes" }.spare() == "rights"
+}
+
+test "what's left for review counts only for the keywords that it runs through" {
+  expect Photo { paths: "Props|Froggy" }.spare() == "accessories"
+  expect Photo { paths: "Newborn|Posing|Baskets" }.spare() == ""
+  expect Photo { flat: "cocoon" }.spare() == ""
+  expect Photo { paths: "Props|Wrap, cocoon" }.spare() == "accessories, cocoon"
+}
+
+test "a synonym isn't spare if it's the name of one of the photo's keywords" {
+  text = "Props\n  \{extras}\n  \{PROPS}\nProducts\n  Extras"
+  expect Photo { paths: "Props, Products" }.spare(text) == "extras"
+  expect Photo { paths: "Props, Products|Extras" }.spare(text) == ""
+}
+
+test "a synonym isn't spare if it's a parent on one of the photo's paths" {
+  expect Photo { paths: "Props|Wrap, Cocoon|Froggy" }.spare() == "accessories"
+  expect Photo { paths: "Props, Extras|Album" }.spare("Props\n  \{extras}\n[Extras]\n  Album") == ""
 }
 
 // Carries out answers, which have commas between them, and then lets the flat list follow.

@@ -26,6 +26,28 @@ pub const studio = """
       was: Clients
   """
 
+// This has synonyms of parents and of a heading, and one that fits two keywords.
+pub const gallery = """
+  Poses
+    \{positions}
+    was: Newborn|Posing
+    Froggy
+      \{frog pose}
+    Swaddled
+      \{bundled}
+      \{cocoon}
+      was: Wrap
+  Props
+    \{accessories}
+    Wrap
+      \{cocoon}
+    Baskets
+  [Permissions]
+    \{rights}
+    Print allowed
+      was: Release|Print|Yes
+  """
+
 // A sidecar as Lightroom lays one out, with these properties among its editing settings.
 pub fn xmp(properties: Str) -> Text {
   """
