@@ -25,6 +25,7 @@ pub fn Update.new(
   text: Str,
   answers: Answers = Answers(),
   place: Place = [],
+  no_synonyms: Bool = false,
 ) -> Update {
   // Everything outside the keyword lists stays byte for byte the same.
   claim if succeeds and result.contents is some(bytes) { sidecar.parse(text).is_kept_in(bytes) }
@@ -34,10 +35,13 @@ pub fn Update.new(
     succeeds and identical(result.before, file.keywords())
   }
 
-  spec decided = decide(vocabulary, result.before, answers, place)
+  spec decided = decide(vocabulary, result.before, answers, place, no_synonyms)
 
   // The new lists are the outcome's, and they're what the new contents read back as.
-  claim if succeeds { identical(result.after, decided.after) }
+  claim if succeeds {
+    identical(result.after, decided.lists_to_save(vocabulary, no_synonyms))
+  }
+
   claim if succeeds { (result.contents is none) == (result.after == result.before) }
   claim if succeeds and result.contents is some(bytes) { reads_back(bytes, result.after) }
 
@@ -52,7 +56,8 @@ pub fn Update.new(
 
   file = sidecar.parse(text)
   before = file.keywords()
-  Outcome { plan, after, answer_lines } = decide(vocabulary, before, answers, place)
+  outcome = decide(vocabulary, before, answers, place, no_synonyms)
+  after = outcome.lists_to_save(vocabulary, no_synonyms)
   contents = if after == before { none } else { file.rewritten(after) }
   if contents is some(bytes) and not reads_back(bytes, after) {
     panic("a rewritten sidecar has the planned keywords")
@@ -61,9 +66,11 @@ pub fn Update.new(
   Update {
     before,
     after,
-    answer_lines: answer_lines.keys().sorted(),
-    questions: plan.questions.filter(question => answers.find(place, question.text) is none),
-    unknown: plan.unknown.filter(listed => answers.find(place, listed) is none),
+    answer_lines: outcome.answer_lines.keys().sorted(),
+    questions: outcome.plan.questions.filter(
+      question => answers.find(place, question.text) is none
+    ),
+    unknown: outcome.plan.unknown.filter(listed => answers.find(place, listed) is none),
     foreign_lists: file.foreign_lists,
     contents,
   }
@@ -72,20 +79,41 @@ pub fn Update.new(
 // `plan` is the latest, and `after` is what it makes of the lists.
 type Outcome { plan: Plan, after: Keywords, answer_lines: Set<Int> = Set() }
 
-// Answers see only the lists that the vocabulary leaves, so it's all the same whether an earlier
-// run saved those.
-fn decide(vocabulary: Vocabulary, lists: Keywords, answers: Answers, place: Place) -> Outcome {
+fn Outcome.lists_to_save(self, vocabulary: Vocabulary, no_synonyms: Bool) -> Keywords {
+  if no_synonyms { without_flat_words(@after, @plan.spare_synonyms(vocabulary)) } else { @after }
+}
+
+// Answers see only the lists that a run without them would save, so it's all the same whether an
+// earlier run saved those.
+fn decide(
+  vocabulary: Vocabulary,
+  lists: Keywords,
+  answers: Answers,
+  place: Place,
+  no_synonyms: Bool,
+) -> Outcome {
   spec first = planned(vocabulary, lists)
 
   // Unless an answer here is for something that's listed, the vocabulary's update is all there is.
   claim if has_no_change(first.plan, answers, place) { identical(result, first) }
-  claim identical(result, with_answers(vocabulary, answers, place, first.after, Set(), first))
+  claim identical(
+    result,
+    with_answers(
+      vocabulary,
+      answers,
+      place,
+      first.lists_to_save(vocabulary, no_synonyms),
+      Set(),
+      first,
+    ),
+  )
 
   // In the end the lists and the questions are one plan's, and no answer is left to apply.
   claim is_planned(vocabulary, result) and has_no_change(result.plan, answers, place)
 
   plain = planned(vocabulary, lists)
-  with_answers(vocabulary, answers, place, plain.after, Set(), plain)
+  updated = plain.lists_to_save(vocabulary, no_synonyms)
+  with_answers(vocabulary, answers, place, updated, Set(), plain)
 }
 
 fn planned(vocabulary: Vocabulary, lists: Keywords) -> Outcome {
@@ -253,6 +281,19 @@ fn answered_lists(answered: Answered, before: Keywords) -> Keywords {
       answered.paths.map(words.path_text)
     } else {
       answered.flat_list(as_words(items)).map(word => word.text)
+    }
+  }
+
+  after
+}
+
+fn without_flat_words(before: Keywords, keys: Set<Text>) -> Keywords {
+  var after = Keywords()
+  for property, items in before {
+    after[property] = if property is :paths {
+      items
+    } else {
+      items.filter(item => not keys.has(Word(item).key))
     }
   }
 

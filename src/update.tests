@@ -1,5 +1,5 @@
 import ./layout
-import ./samples { Line, Name, Names, bag, joined, photo, studio, tree_text, xmp }
+import ./samples { Line, Name, Names, bag, gallery, joined, photo, studio, tree_text, xmp }
 
 // One keyword of a generated reorganization. A parent is an earlier keyword, or the top level.
 type Node {
@@ -120,8 +120,13 @@ test "a muddled sidecar ends up in step, and is then left alone" (
 }
 
 // The text of a sidecar after a run, and that run's update.
-fn saved(tree: Vocabulary, text: Str, given: Answers = Answers()) -> (Text, Update) {
-  update = Update(tree, text, given)
+fn saved(
+  tree: Vocabulary,
+  text: Str,
+  given: Answers = Answers(),
+  no_synonyms: Bool = false,
+) -> (Text, Update) {
+  update = Update(tree, text, given, no_synonyms: no_synonyms)
   contents = (update.contents else copy text.bytes).into_text() else panic("the result is UTF-8")
   (contents, update)
 }
@@ -236,6 +241,83 @@ test "a heading or a synonym stays if a path from the second round of answers ne
   text = photo(["Props|Taco"], ["Props", "gear", "Taco", "extras"])
   update = Update(tree, text, answers_to(tree, ["Props|Taco -> (drop)", "extras -> Props"]))
   expect update.contents == photo(["Props"], ["Props", "gear", "extras"]).bytes
+}
+
+// A slow model of --no-synonyms, for generated trees, whose synonyms are all in lower case.
+fn without_synonyms(tree: Vocabulary, lists: Keywords) -> Keywords {
+  paths = lists[:paths].map(path => "|{path.lower_ascii()}")
+  on_photo = tree.keywords.filter(keyword => {
+    above = "|{words.path_text(keyword.path).lower_ascii()}|"
+    paths.any(path => "{path}|".starts_with(above))
+  })
+
+  var after = lists
+  for property, items in lists {
+    if property is :paths { continue }
+    after[property] = items.filter(word => {
+      is_synonym = on_photo.any(keyword => keyword.synonyms.any(other => other.text == word))
+      is_name = on_photo.any(keyword => not keyword.is_heading and keyword.name().text == word)
+      is_parent = paths.any(path => path.contains("|{word}|"))
+      not is_synonym or is_name or is_parent
+    })
+  }
+
+  after
+}
+
+test "clearing synonyms does what the model does, and nothing puts them back" (
+  lines: List<Line>,
+  muddle: Muddle,
+) {
+  tree = clashing_tree(lines)
+  plain = Update(tree, muddle.text())
+  (cleared, update) = saved(tree, muddle.text(), no_synonyms: true)
+  expect update.after == without_synonyms(tree, plain.after)
+  expect update.questions == plain.questions and update.unknown == plain.unknown
+
+  for no_synonyms in [false, true] {
+    again = Update(tree, cleared, no_synonyms: no_synonyms)
+    expect again.contents is none and Set.of(again.listed()) == Set.of(plain.listed())
+  }
+}
+
+test "answers clear the same synonyms after an earlier run, and running again changes nothing" (
+  lines: List<Line>,
+  muddle: Muddle,
+  replies: [Reply; 12],
+) {
+  tree = clashing_tree(lines)
+  given = answers_to(tree, reply_lines(tree, Update(tree, muddle.text()), replies))
+  (answered, direct) = saved(tree, muddle.text(), given, no_synonyms: true)
+  expect direct.after == without_synonyms(tree, direct.after)
+
+  for no_synonyms in [false, true] {
+    (updated, _) = saved(tree, muddle.text(), no_synonyms: no_synonyms)
+    later = Update(tree, updated, given, no_synonyms: true)
+    expect later.after == direct.after and later.answer_lines == direct.answer_lines
+
+    again = Update(tree, answered, given, no_synonyms: no_synonyms)
+    expect again.contents is none and Set.of(again.listed()) == Set.of(direct.listed())
+    expect Update(tree, answered, no_synonyms: no_synonyms).contents is none
+  }
+}
+
+test "a dropped path's synonym is cleared even if it fits two keywords, as by an earlier run" {
+  tree = vocabulary.parse(gallery)
+  text = photo(["Props|Wrap|Knit"], ["Props", "Wrap", "cocoon", "Knit"])
+  given = answers_to(tree, ["Props|Wrap|Knit -> (drop)"])
+  expect Update(tree, text, given).listed() == ["cocoon"]
+
+  (cleared, _) = saved(tree, text, no_synonyms: true)
+  update = Update(tree, each(text, cleared), given, no_synonyms: true)
+  expect update.contents == photo([], []).bytes and update.listed().is_empty()
+}
+
+test "a cleared synonym comes back as the name of a keyword that an answer brings" {
+  tree = vocabulary.parse("Props\n  \{extras}\nProducts\n  Extras")
+  text = photo(["Props"], ["extras", "Props", "album"])
+  update = Update(tree, text, answers_to(tree, ["album -> Products|Extras"]), no_synonyms: true)
+  expect update.after[:flat] == ["Props", "Products", "Extras"]
 }
 
 test "a word in only the weighted list is asked about too" {
