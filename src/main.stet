@@ -1,4 +1,4 @@
-// keyword-tree VOCABULARY PATH... [--answers FILE] [--apply]
+// keyword-tree VOCABULARY PATH... [--answers FILE] [--no-synonyms] [--apply]
 import cli
 import file_changes
 import io
@@ -15,6 +15,7 @@ data Options {
   vocabulary: cli.File,  // the indented keyword tree, with its former names and synonyms
   paths: Paths,          // .xmp files, or folders to search for them
   answers: cli.File?,    // what to do with the words and paths that the report lists
+  no_synonyms: Bool,     // clear the synonyms of each photo's keywords out of its flat lists
   apply: Bool,           // save the changes
 }
 
@@ -29,7 +30,7 @@ type Refusal { message: Text }
 
 // A sidecar is only ever replaced by the update of what it still holds.
 claim before file_changes.Snapshot.replace_if_unchanged(seen, _, contents) {
-  last Update.new(_, text, _, _) returned update
+  last Update.new(_, text, _, _, _) returned update
     and seen.bytes == text.bytes
     and update.contents == contents
 }
@@ -57,16 +58,17 @@ fn run(options: Options) -> u8 {
   // A preview writes nothing.
   claim if not options.apply { file_changes.Snapshot.replace_if_unchanged never called }
 
-  // No sidecar that was found is skipped, and --apply holds for each.
+  // No sidecar that was found is skipped, and --apply and --no-synonyms hold for each.
   claim if succeeds {
     last find_sidecars returned found
       and every _, path in found.sidecars { update_file(path: path) called }
   }
 
   claim before update_file(should_save: should_save) { should_save == options.apply }
+  claim before update_file(no_synonyms: no_synonyms) { no_synonyms == options.no_synonyms }
 
   // Each gets the answers for where it really is. A mistake in them stops the run before it saves.
-  claim before update_file(_, used, place, path, _) {
+  claim before update_file(_, used, place, path, _, _) {
     last find_sidecars returned found
       and (any real, its_path in found.sidecars {
         its_path == path and place == answers.place_at(real)
@@ -120,7 +122,8 @@ fn run(options: Options) -> u8 {
     }
 
     name = path.display()
-    update = update_file(tree, given, answers.place_at(real), path, options.apply) catch e {
+    place = answers.place_at(real)
+    update = update_file(tree, given, place, path, options.no_synonyms, options.apply) catch e {
       complain(match e {
         io.Error(error) => error.unquoted()
         scan.ParseError(error) => "{name}:{error.line}: {error.message}"
@@ -274,16 +277,18 @@ fn update_file(
   given: Answers,
   place: Place,
   path: Path,
+  no_synonyms: Bool,
   should_save: Bool,
 ) -> Update {
-  // The update is by this vocabulary and these answers, for what this file holds.
+  // The update is by this vocabulary, these answers and this option, for what this file holds.
   claim if succeeds {
     last file_changes.snapshot(read, _) returned seen
       and read == path
-      and last Update.new(used, text, used_answers, used_place) returned update
+      and last Update.new(used, text, used_answers, used_place, used_no_synonyms) returned update
       and identical(used, tree)
       and identical(used_answers, given)
       and used_place == place
+      and used_no_synonyms == no_synonyms
       and seen.bytes == text.bytes
       and identical(update, result)
   }
@@ -296,7 +301,8 @@ fn update_file(
 
   seen = file_changes.snapshot(path)
   bytes = seen.bytes else fail io.error(path, :missing)
-  update = Update(tree, bytes.utf8() else fail io.error(path, :not_utf8), given, place)
+  text = bytes.utf8() else fail io.error(path, :not_utf8)
+  update = Update(tree, text, given, place, no_synonyms)
 
   if not should_save { return update }
 

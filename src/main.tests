@@ -2,7 +2,7 @@
 import file_details
 import sim
 import server/scenarios { CommandResult, read_file, run_command, write_file }
-import ./samples { bag, photo, studio, xmp }
+import ./samples { bag, gallery, photo, studio, xmp }
 import ./sidecar
 import ./words
 
@@ -827,6 +827,167 @@ test "an answers file that can't be read stops the run, and an empty one is fine
 
     write_file("empty.txt", "")
     expect run_command("tree.txt shoot --answers empty.txt") == run_command("tree.txt shoot")
+  })
+}
+
+fn with_gallery(scene: fn()) {
+  scenarios.run(main, autostart: false, files: [("tree.txt", gallery)], scene)
+}
+
+test "synonyms are cleared with --no-synonyms, and stay without it" with scenarios {
+  with_gallery(() => {
+    flat = ["Newborn", "Posing", "Wrap", "Bundled", "cocoon", "sepia"]
+    write_file("s/a.xmp", photo(["Newborn|Posing|Wrap"], flat))
+    write_file("s/b.xmp", photo(["Poses|Froggy"], ["positions", "Poses", "FROG POSE", "Froggy"]))
+    write_file("s/c.xmp", photo(["Props|Baskets"], ["Props", "Baskets"]))
+    expect run_command("tree.txt s --no-synonyms") == CommandResult {
+      stdout: """
+        s/a.xmp
+          - path Newborn|Posing|Wrap
+          + path Poses|Swaddled
+          - flat Newborn
+          - flat Posing
+          - flat Wrap
+          - flat Bundled
+          - flat cocoon
+          + flat Poses
+          + flat Swaddled
+        s/b.xmp
+          - flat positions
+          - flat FROG POSE
+        Not in the vocabulary, and kept:
+          "sepia" in 1 sidecar
+        3 sidecars: 2 would change, 0 to review, 0 failed.
+        Nothing was saved. To save, add --apply.
+
+        """,
+    }
+
+    expect run_command("tree.txt s") == CommandResult {
+      stdout: """
+        s/a.xmp
+          - path Newborn|Posing|Wrap
+          + path Poses|Swaddled
+          - flat Newborn
+          - flat Posing
+          - flat Wrap
+          + flat Poses
+          + flat Swaddled
+        Not in the vocabulary, and kept:
+          "sepia" in 1 sidecar
+        3 sidecars: 1 would change, 0 to review, 0 failed.
+        Nothing was saved. To save, add --apply.
+
+        """,
+    }
+  })
+}
+
+test "a bare synonym finds its keyword and goes, or else stays for review" with scenarios {
+  with_gallery(() => {
+    write_file("s/a.xmp", flat_photo(["bundled"]))
+    write_file("s/b.xmp", flat_photo(["cocoon"]))
+    expect run_command("tree.txt s --no-synonyms") == CommandResult {
+      exit_code: 1,
+      stdout: """
+        s/a.xmp
+          + path Poses|Swaddled
+          - flat bundled
+          + flat Poses
+          + flat Swaddled
+        To review, and left as it is:
+          The bare keyword "cocoon" could be "Poses|Swaddled" or "Props|Wrap".
+            s/b.xmp
+        2 sidecars: 1 would change, 1 to review, 0 failed.
+        Nothing was saved. To save, add --apply.
+
+        """,
+    }
+  })
+}
+
+test "a heading's synonyms are cleared, and those of a path that's left for review" with scenarios {
+  with_gallery(() => {
+    flat = ["Permissions", "rights", "Print allowed"]
+    write_file("s/a.xmp", photo(["Permissions|Print allowed"], flat))
+    write_file("s/b.xmp", photo(["Props|Froggy"], ["Props", "accessories", "Froggy"]))
+    expect run_command("tree.txt s --no-synonyms") == CommandResult {
+      exit_code: 1,
+      stdout: """
+        s/a.xmp
+          - flat rights
+        s/b.xmp
+          - flat accessories
+        To review, and left as it is:
+          The path "Props|Froggy" resembles "Poses|Froggy", but no `was:` line moves it.
+            s/b.xmp
+        2 sidecars: 2 would change, 1 to review, 0 failed.
+        Nothing was saved. To save, add --apply.
+
+        """,
+    }
+  })
+}
+
+test "an answered synonym is cleared, and (keep) holds only one that's listed" with scenarios {
+  with_gallery(() => {
+    write_file("answers.txt", "s\n\tcocoon -> (keep)\ns/a.xmp\n\tcocoon -> Props|Wrap\n")
+    write_file("s/a.xmp", flat_photo(["cocoon"]))
+    write_file("s/b.xmp", flat_photo(["cocoon"]))
+    write_file("s/c.xmp", photo(["Poses|Swaddled"], ["Poses", "Swaddled", "cocoon"]))
+    expect run_command("tree.txt s --answers answers.txt --no-synonyms") == CommandResult {
+      stdout: """
+        s/a.xmp
+          = answer on line 4
+          + path Props|Wrap
+          - flat cocoon
+          + flat Props
+          + flat Wrap
+        s/c.xmp
+          - flat cocoon
+        3 sidecars: 2 would change, 0 to review, 0 failed.
+        Nothing was saved. To save, add --apply.
+
+        """,
+    }
+  })
+}
+
+fn weighted_photo(paths: [Str], flat: [Str], weighted: [Str]) -> Text {
+  xmp(
+    bag("dc:subject", flat)
+      + bag("lr:weightedFlatSubject", weighted)
+      + bag("lr:hierarchicalSubject", paths)
+  )
+}
+
+test "both flat lists are saved without synonyms, and a later run leaves them" with scenarios {
+  with_gallery(() => {
+    paths = ["Poses|Swaddled", "Props|Baskets"]
+    flat = ["Poses", "bundled", "Swaddled", "Props", "Baskets"]
+    weighted = ["accessories", "Poses", "Swaddled", "bundled", "Props", "Baskets"]
+    write_file("s/a.xmp", weighted_photo(paths, flat, weighted))
+    expect run_command("tree.txt s --no-synonyms --apply") == CommandResult {
+      stdout: """
+        s/a.xmp
+          - flat bundled
+          - weighted accessories
+          - weighted bundled
+        1 sidecar: 1 changed, 0 to review, 0 failed.
+
+        """,
+    }
+
+    names = ["Poses", "Swaddled", "Props", "Baskets"]
+    expect read_file("s/a.xmp") == weighted_photo(paths, names, names)
+    expect run_command("tree.txt s {each("", "--no-synonyms ")}--apply")
+      == CommandResult { stdout: "1 sidecar: 0 changed, 0 to review, 0 failed.\n" }
+  })
+}
+
+test "--help gives --no-synonyms" with scenarios {
+  with_gallery(() => {
+    expect run_command("--help").stdout.contains("\n  --no-synonyms ")
   })
 }
 

@@ -134,3 +134,11 @@ done > many.txt
 { echo .; seq 5000 | sed 's/.*/  Word & -> Client &/'; } >> many.txt
 apply library 0 '3,000 sidecars: 3,000 changed, 0 to review, 0 failed.' many.txt
 cmp new library/30/100.xmp
+
+# Thousands of photos that only lose a synonym.
+printf 'Props\n\t{gear}\n\tWrap\n' > tree.txt
+text=$(sed 's|<rdf:li>Wrap<|<rdf:li>Gear</rdf:li>&|' new)
+for name in library/*/*.xmp; do printf '%s\n' "$text" > "$name"; done
+"$PROGRAM" tree.txt library --no-synonyms --apply > out
+[ "$(tail -n 1 out)" = '3,000 sidecars: 3,000 changed, 0 to review, 0 failed.' ]
+cmp new library/30/100.xmp
