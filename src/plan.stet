@@ -3,7 +3,9 @@ part plan/answering, plan/terms, plan/lemmas
 
 import ./answers { Answer }
 import ./outline { Keyword }
-import ./vocabulary { Id, Vocabulary, goes_by, is_at, runs_through, sure_word_is_passed }
+import ./vocabulary {
+  Id, Vocabulary, goes_by, is_at, lineage_is_passed, runs_through, sure_word_is_passed,
+}
 import ./words { Word }
 
 pub type Doubt = ambiguous_word | leftover_word | ambiguous_path | leftover_path | stray_path
@@ -159,6 +161,13 @@ pub fn Plan.flat_list(self, list: [Word]) -> List<Word> {
 // Returns the keys of the synonyms that the flat lists can do without. A synonym may also be one of
 // the names that they need, or a parent on one of the paths, and then it isn't spare.
 pub fn Plan.spare_synonyms(self, vocabulary: Vocabulary) -> Set<Text> {
+  claim every key: Text {
+    result.has(key)
+      == (is_synonym_on(vocabulary, @paths, key)
+        and not @names.has(key)
+        and not is_parent_on(@paths, key))
+  }
+
   parents = parent_keys_on(@paths)
   synonyms = synonyms_of(vocabulary, keywords_on(vocabulary, @paths))
   synonyms.filter(key => not @names.has(key) and not parents.has(key))
@@ -311,6 +320,8 @@ fn keys_on(paths: [List<Word>]) -> Set<Text> {
 }
 
 fn parent_keys_on(paths: [List<Word>]) -> Set<Text> {
+  claim every key: Text { result.has(key) == is_parent_on(paths, key) }
+
   Set.of(paths.flat_map(path => words.keys(path[..path.size - 1])))
 }
 

@@ -80,6 +80,18 @@ pub fn Update.new(
 type Outcome { plan: Plan, after: Keywords, answer_lines: Set<Int> = Set() }
 
 fn Outcome.lists_to_save(self, vocabulary: Vocabulary, no_synonyms: Bool) -> Keywords {
+  claim if not no_synonyms { identical(result, @after) }
+
+  // The option takes just the spare synonyms from each flat list, and the rest keep their order.
+  claim every property: Property { result.has(property) == @after.has(property) }
+  claim result.get(:paths) == @after.get(:paths)
+  claim every property, items in @after {
+    if no_synonyms and property is not :paths {
+      result.get(property)
+        == items.filter(item => not @plan.spare_synonyms(vocabulary).has(Word(item).key))
+    }
+  }
+
   if no_synonyms { without_flat_words(@after, @plan.spare_synonyms(vocabulary)) } else { @after }
 }
 
@@ -288,8 +300,22 @@ fn answered_lists(answered: Answered, before: Keywords) -> Keywords {
 }
 
 fn without_flat_words(before: Keywords, keys: Set<Text>) -> Keywords {
+  claim every property: Property { result.has(property) == before.has(property) }
+  claim result.get(:paths) == before.get(:paths)
+  claim every property, items in before {
+    if property is not :paths {
+      result.get(property) == items.filter(item => not keys.has(Word(item).key))
+    }
+  }
+
   var after = Keywords()
   for property, items in before {
+    invariant every done, list in before {
+      if done is not :paths and not _rest.has(done) {
+        after.get(done) == list.filter(item => not keys.has(Word(item).key))
+      }
+    }
+
     after[property] = if property is :paths {
       items
     } else {

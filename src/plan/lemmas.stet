@@ -170,6 +170,44 @@ pub proof fn answers_leave_nothing_to_guess(
   prove is_settled(vocabulary, answered.paths, new_flat)
 }
 
+// What --no-synonyms takes from a photo's flat lists, and what it mustn't.
+pub proof fn only_spare_synonyms_go(vocabulary: Vocabulary, paths: [List<Word>], flat: [Word]) {
+  require Plan(vocabulary, paths, flat) returns _
+
+  spec plan = Plan(vocabulary, paths, flat)
+
+  require plan.spare_synonyms(vocabulary) returns _
+
+  spec spare = plan.spare_synonyms(vocabulary)
+  claim every key: Text {
+    spare.has(key) == is_spare_synonym(vocabulary, plan.paths, key)
+  }
+
+  // The flat lists stay in step with the paths.
+  claim every keyword in vocabulary.keywords {
+    if is_tagged(plan.paths, keyword) and not keyword.is_heading {
+      not spare.has(keyword.name().key)
+    }
+  }
+
+  // A word that's left for review stays, and so does one that the vocabulary doesn't know.
+  claim every word in flat {
+    if is_in_doubt(vocabulary, paths, plan.paths, word) or vocabulary.lacks(word) {
+      not spare.has(word.key)
+    }
+  }
+
+  prove every path in plan.paths {
+    every id, keyword in vocabulary.keywords {
+      if runs_through(path, keyword) { vocabulary.passes(path, id) }
+    }
+  } by {
+    lineage_is_passed(vocabulary, path, id)
+  }
+
+  prove every key in spare { is_needed(vocabulary, plan.paths, key) }
+}
+
 proof fn sure_word_vouches(vocabulary: Vocabulary, word: Word, id: Id) {
   require vocabulary.is_sure_meaning(word, id)
   claim vouches_for(vocabulary, word, id)

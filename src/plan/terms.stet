@@ -23,6 +23,22 @@ spec fn is_name_on(vocabulary: Vocabulary, paths: [List<Word>], word: Word) -> B
   )
 }
 
+// The word is a synonym of a keyword that one of the paths runs through.
+spec fn is_synonym_on(vocabulary: Vocabulary, paths: [List<Word>], key: Str) -> Bool {
+  vocabulary.keywords.any(keyword => is_tagged(paths, keyword) and has_key(keyword.synonyms, key))
+}
+
+spec fn is_parent_on(paths: [List<Word>], key: Str) -> Bool {
+  paths.any(path => any at in 0..path.size - 1 { path[at].key == key })
+}
+
+// The word is on the photo as a synonym, and not also as a keyword's name or as a parent.
+spec fn is_spare_synonym(vocabulary: Vocabulary, paths: [List<Word>], key: Str) -> Bool {
+  is_synonym_on(vocabulary, paths, key)
+    and not is_parent_on(paths, key)
+    and not any name: Word { name.key == key and is_name_on(vocabulary, paths, name) }
+}
+
 spec fn has_one_meaning(vocabulary: Vocabulary, word: Word) -> Bool {
   any id in 0..vocabulary.keywords.size { vocabulary.is_only_meaning(word, id) }
 }
