@@ -105,6 +105,26 @@ A mistake stops the run before anything is saved, and names the first bad line. 
 that isn't an existing folder or .xmp file, a former path or a synonym on the right, and a second answer
 to the same thing for the same place.
 
+## Clearing synonyms
+
+A gallery that shows flat words as tags shows their synonyms too. To clear those out, add `--no-synonyms`,
+to a preview or to `--apply`, with or without `--answers`:
+
+    tmp/main example/keywords.txt example/shoot --no-synonyms
+
+Both flat lists then lose every synonym of a keyword that the photo's paths run through, parents and
+headings included, whatever its capitals. Each is an ordinary line in the report, such as `- flat bundled`.
+A later run without the option doesn't put them back.
+
+- A path counts whether it was there already, moved, or came from a bare keyword or an answer. So a bare
+  `bundled` brings `Poses|Swaddled`, and then goes. A path that an answer drops or replaces counts too.
+- A path that's left for review counts for the keywords that it runs through, as `Props|Froggy` does for
+  Props.
+- A bare synonym that's left for review stays, and is asked about. `(keep)` holds a synonym only while
+  the report would list it.
+- A synonym stays if it's also a parent on one of the photo's paths, or the name of a keyword that they
+  bring to the flat lists.
+
 ## The vocabulary
 
 Indent with tabs or spaces. You can start from Lightroom's exported keyword list.
@@ -123,7 +143,8 @@ Indent with tabs or spaces. You can start from Lightroom's exported keyword list
 - `was: Wrap` is a former name, under the same parent or at the top level. `was: Newborn|Posing` is a
   whole former path. A keyword can have several of each, and its children come along, even those that
   you don't list. A former name or path can't still be in use in the same place.
-- `{bundled}` is a synonym. It finds its keyword, and stays in a flat list that has it.
+- `{bundled}` is a synonym. It finds its keyword, and stays in a flat list that has it, unless you
+  [clear it](#clearing-synonyms).
 - `[Permissions]` is a heading. It's part of paths, but isn't added to flat lists.
 - Capitals don't matter for matching, and photos get the vocabulary's spelling.
 
@@ -148,7 +169,8 @@ reported too.
 
 These are proved for every input, given what was read from the vocabulary, the answers and the sidecar.
 They don't say that a run never panics. Paths, Each flat list and Questions are about the vocabulary's
-update, which comes before a photo's answers and again after them.
+update, which comes before a photo's answers and again after them. Like Answers, they leave out what
+`--no-synonyms` removes.
 
 **The rest of the file**
 - The new contents differ from the old only in the places of the keyword lists, or where a missing
@@ -194,6 +216,14 @@ update, which comes before a photo's answers and again after them.
 - Planning from the paths and words that they leave adds and removes no path. So a dropped path's words
   can't bring a keyword back.
 
+**`--no-synonyms`**
+- It takes a word from a flat list if, and only if, that's a synonym of a keyword that the paths run
+  through, and is neither a parent on one of them nor the name of a keyword that they bring to the flat
+  lists. The other words keep their order, and the paths are left alone.
+- So it never takes a flat word that's being asked about, or one that the vocabulary doesn't have.
+- That's done to the lists that answers start from, and to those that are saved. Without the option, both
+  are left as they are.
+
 **The report**
 - It has a line for each question that's left at the end, of each sidecar that didn't fail, unless that's
   answered with `(keep)`. Unless the exit code is 3, no sidecar failed and the search listed no folder or
@@ -201,11 +231,12 @@ update, which comes before a photo's answers and again after them.
 
 **Saving**
 - The plan is made from all of the sidecar's paths and flat words, and the new lists are the plan's.
-  After answers, they're those of the plan that follows.
+  After answers, they're those of the plan that follows. `--no-synonyms` then clears them as above.
 - The only thing that's ever saved is the update of what that sidecar was read to hold. With `--apply`,
   each sidecar that was found and has a change is saved, or else fails. A preview saves nothing, and nor
   does a run whose answers were refused.
-- Planning again from the new lists adds and removes no path and no word.
+- Planning again from the new lists adds and removes no path and no word. If synonyms were cleared from
+  them, that's only tested.
 
 Two things are checked on every sidecar that changes, before it's saved: that what's written in a list's
 place is that list and nothing else, and that the new file reads back with the planned keywords. If
