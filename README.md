@@ -168,22 +168,26 @@ reported too.
 ## What's proved, and what's tested
 
 These are proved for every input, given what was read from the vocabulary, the answers and the sidecar.
-They don't say that a run never panics. Paths, Each flat list and Questions are about the vocabulary's
-update, which comes before a photo's answers and again after them. Like Answers, they leave out what
-`--no-synonyms` removes.
+They don't say that a run never panics.
+
+Three things can change a photo: the vocabulary, your answers and `--no-synonyms`. The rules under
+"Paths", "Each flat list" and "Questions" are about what the vocabulary does. The other two can change
+more, and have rules of their own.
 
 **The rest of the file**
-- The new contents differ from the old only in the places of the keyword lists, or where a missing
-  list is added just after one.
-- Such a place runs from the list's start tag to its own end tag, and no element begins in it but the
-  list's container and items. So it can't take in an editing setting.
+- A sidecar changes only in its keyword lists, or where a missing list is added just after one.
+- What's replaced runs from a list's start tag to its own end tag, and has no XML element in it but the
+  list's own. So it can't take in an editing setting.
 
 **Paths**
-- Each old path has its counterpart in the new list. A path moves if, and only if, the vocabulary leads
-  it to exactly one keyword and it isn't a bare keyword that may be a leftover. The words below that
-  keyword come along. Any other path stays as it is.
+- No path is lost. A path moves if, and only if, the vocabulary leads it to exactly one keyword and it
+  isn't a bare keyword that may be a leftover. The words below that keyword come along. Any other path
+  stays as it is.
 - A current path stays, apart from its spelling. A former path of several words goes to the keyword
-  that lists it, or stays if two do. No longer path changes branches on its last word alone.
+  that lists it, or stays if two do.
+- Any other path of several words goes to a keyword only if its parent leads to that keyword's parent.
+  Its last word is then enough. So if Permissions above had `was: Release|Web`, the path
+  `Release|Web|Yes` would become `Permissions|Print allowed`, with no question.
 - The only other new paths are for bare keywords that fit exactly one keyword and can't be leftovers,
   and each of those ends up on a path. A word of an old path, or a synonym of a keyword on one, isn't
   bare.
@@ -200,9 +204,11 @@ update, which comes before a photo's answers and again after them. Like Answers,
 
 **Questions**
 - A flat word that fits two branches stays, and is asked about with all of its meanings, unless it was on
-  one of the photo's old paths or a new one needs it. So does a bare one that may be a leftover, unless
-  a new path needs it. A path is asked about if it has some of the vocabulary's words but doesn't lead
-  to one keyword, or is a bare keyword that may be a leftover. Nothing else is.
+  one of the photo's old paths or a new one needs it.
+- A bare flat word that may be a leftover stays, and is asked about unless a new path needs it.
+- A path is asked about if it has some of the vocabulary's words but doesn't lead to one keyword, or is
+  a bare keyword that may be a leftover.
+- Nothing else is asked about.
 
 **Answers**
 - A word or a path gets the answer of the nearest place that holds the sidecar and has one, and never
@@ -213,47 +219,49 @@ update, which comes before a photo's answers and again after them. Like Answers,
   path, and they give no other path.
 - They remove a flat word if, and only if, no remaining path needs it, and it's answered or would go
   after a move.
-- Planning from the paths and words that they leave adds and removes no path. So a dropped path's words
-  can't bring a keyword back.
+- The vocabulary is applied again after them, and that adds and removes no path. So a dropped path's
+  words can't bring a keyword back, unless you've answered them too.
 
 **`--no-synonyms`**
 - It takes a word from a flat list if, and only if, that's a synonym of a keyword that the paths run
   through, and is neither a parent on one of them nor the name of a keyword that they bring to the flat
-  lists. The other words keep their order, and the paths are left alone.
-- So it never takes a flat word that's being asked about, or one that the vocabulary doesn't have.
-- That's done to the lists that answers start from, and to those that are saved. Without the option, both
-  are left as they are.
+  lists. The other words keep their order. It never takes a word that the vocabulary doesn't have.
+- Without answers, it changes no path, and never takes a flat word that would be asked about.
+- With answers, it clears both before and after them. So a path that an answer drops or replaces loses
+  its synonyms too, even one that fits two keywords. That word then isn't asked about, and an answer to it
+  isn't applied, so the photo can miss a path that it would get without the option.
+- Without the option, nothing is cleared.
 
 **The report**
-- It has a line for each question that's left at the end, of each sidecar that didn't fail, unless that's
-  answered with `(keep)`. Unless the exit code is 3, no sidecar failed and the search listed no folder or
-  link as a failure, and it's 1 exactly when there's such a question.
+- It has a line for each unanswered question, of each sidecar that didn't fail.
+- The exit code is 3 if a sidecar failed, or if the search listed a folder or a link as a failure. A run
+  that finishes with any other code gives 1 if there's an unanswered question, and 0 if there's none.
 
 **Saving**
-- The plan is made from all of the sidecar's paths and flat words, and the new lists are the plan's.
-  After answers, they're those of the plan that follows. `--no-synonyms` then clears them as above.
+- The new lists are worked out by the rules above, from all of the sidecar's paths and flat words.
 - The only thing that's ever saved is the update of what that sidecar was read to hold. With `--apply`,
   each sidecar that was found and has a change is saved, or else fails. A preview saves nothing, and nor
   does a run whose answers were refused.
-- Planning again from the new lists adds and removes no path and no word. If synonyms were cleared from
-  them, that's only tested.
+- Applying the vocabulary to the new lists again adds and removes no path and no word. If synonyms were
+  cleared from them, that's only tested.
 
 Two things are checked on every sidecar that changes, before it's saved: that what's written in a list's
-place is that list and nothing else, and that the new file reads back with the planned keywords. If
+place is that list and nothing else, and that the new file reads back with the intended keywords. If
 either is false, the run stops with a panic.
 
 Only tested:
 - Reading the vocabulary and the answers, and which spellings count as the same word.
 - That the XML reader sees every tag and decodes text correctly, and that it picks the right lists by
-  their namespace and depth.
+  their namespace and depth. Also that it doesn't refuse a sound sidecar.
 - Finding the sidecars, the folders that can't be searched and the links that count as failures.
 - The rest of the report: its wording, the changes, answers and totals that it shows, which sidecars it
-  names under a question, and the choices that it offers for a path. So is what it lists as not in the
-  vocabulary, and thus which of those words and paths can be answered.
+  names under a question, and the choices that it offers for a path.
+- What the report lists as not in the vocabulary, and so which of those words and paths an answer can
+  change.
 - The order and layout of the new lists, and that a second run, with the same answers or none, leaves
   every byte as it is.
-- That the keywords end up the same whether or not an earlier run applied the vocabulary alone, and
-  that they mean the same as they're handed, as text, between the vocabulary's update and the answers.
+- That the keywords end up the same whether or not an earlier run applied the vocabulary alone.
+- That keywords keep their meaning as they're passed between the vocabulary's update and the answers.
 - That a crash, a power cut or a second run at the same time leaves each sidecar whole. An edit that
   another program saves during a run is kept, unless it lands in the instant before the new file takes
   the old one's place.
