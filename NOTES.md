@@ -1,13 +1,5 @@
 # Notes
 
-## Open questions
-- Should `--no-synonyms` clear a synonym that's also the name of one of the photo's keywords, or a parent
-  on one of its paths? I keep it, because of rules 3 and 4. So if Props has the synonym `extras`, a photo
-  with `Props` and `Products|Extras` keeps `Extras`.
-- Should it clear a synonym that fits two keywords, if an answer takes away the path that it came with?
-  I clear it, and don't ask about it or apply an answer to it, because of rule 11: an earlier
-  `--no-synonyms` run without answers would have cleared it already.
-
 ## Rules that must always hold
 1. My editing settings, and everything else outside the keyword lists, stay byte for byte the same.
 2. A bare keyword that fits two branches is never assigned by guesswork. I'm asked instead. An
@@ -41,6 +33,11 @@
   `Newborn|Posing|Baskets` doesn't clear the synonyms of Poses, just as it doesn't bring `Poses`.
 - Being the last word of a path that's left for review doesn't hold a synonym in a flat list. Beside
   `Poses|Swaddled`, the path `cocoon` stays and is asked about, and the flat word `cocoon` is cleared.
+- `--no-synonyms` keeps a synonym that's also the name of one of the photo's keywords, or a parent on one
+  of its paths, because of rules 3 and 4. So if Props has the synonym `extras`, a photo with `Props` and
+  `Products|Extras` keeps `Extras`.
+- It clears a synonym that two keywords share even if an answer takes away the path that it came with,
+  because of rule 11. That word isn't asked about, and no answer is applied to it.
 - Synonyms are cleared before a photo's answers, and again after them. If an answer brings a keyword
   whose name was just cleared as a synonym, that's a new flat word, which goes at the end.
 - A path that's in the vocabulary means itself. Failing that, a `was:` line that has the whole path
