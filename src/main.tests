@@ -344,7 +344,7 @@ test "a bare word that was a parent somewhere else is asked about on every run" 
   })
 }
 
-test "a path of one word may be a leftover too, and a longer one moves" with scenarios {
+test "a path of one word may be a leftover too, and a parent doesn't settle it" with scenarios {
   with_tool(() => {
     write_file("tree.txt", releases)
     write_file("s/a.xmp", photo(["Yes"], ["Yes"]))
@@ -353,17 +353,105 @@ test "a path of one word may be a leftover too, and a longer one moves" with sce
     expect run_command("tree.txt s") == CommandResult {
       exit_code: 1,
       stdout: """
-        s/c.xmp
-          - path Permissions|Yes
-          + path Permissions|Print allowed
-          - flat Yes
-          + flat Print allowed
         To review, and left as it is:
           The path "Yes" could be "Permissions|Print allowed" or a leftover from another path.
             s/a.xmp
           The path "print" could be "Products|Print" or a leftover from another path.
             s/b.xmp
-        3 sidecars: 1 would change, 2 to review, 0 failed.
+          The path "Permissions|Yes" resembles "Permissions|Print allowed", but no `was:` line moves it.
+            s/c.xmp
+        3 sidecars: 0 would change, 3 to review, 0 failed.
+
+        """,
+    }
+  })
+}
+
+test "a web release doesn't become a print release" with scenarios {
+  with_tool(() => {
+    write_file(
+      "tree.txt",
+      """
+        [Permissions]
+          was: Release|Web
+          Print allowed
+            was: Release|Print|Yes
+        """,
+    )
+    web = photo(["Release|Web|Yes"], ["Release", "Web", "Yes"])
+    write_file("s/a.xmp", web)
+    write_file("s/b.xmp", photo(["Release|Print|Yes"], ["Release", "Print", "Yes"]))
+    write_file("s/c.xmp", photo(["Release|Web|Yes|2026"], ["Release", "Web", "Yes", "2026"]))
+    expect run_command("tree.txt s --apply") == CommandResult {
+      exit_code: 1,
+      stdout: """
+        s/b.xmp
+          - path Release|Print|Yes
+          + path Permissions|Print allowed
+          - flat Release
+          - flat Print
+          - flat Yes
+          + flat Print allowed
+        To review, and left as it is:
+          The path "Release|Web|Yes" resembles "Permissions|Print allowed", but no `was:` line moves it.
+            s/a.xmp
+          The path "Release|Web|Yes|2026" resembles "Permissions|Print allowed", but no `was:` line moves it.
+            s/c.xmp
+        3 sidecars: 1 changed, 2 to review, 0 failed.
+
+        """,
+    }
+
+    expect read_file("s/a.xmp") == web
+    expect read_file("s/b.xmp") == photo(["Permissions|Print allowed"], ["Print allowed"])
+  })
+}
+
+test "a whole former path moves what's below it, and its last word needs a line of its own"
+    with scenarios {
+  with_tool(() => {
+    write_file(
+      "tree.txt",
+      """
+        Props
+          was: Gear
+          Baskets
+            was: Containers|Basket
+            was: Basket
+          Bowls
+            was: Containers|Bowl
+            Oak
+        """,
+    )
+    write_file("s/a.xmp", photo(["Gear|Basket"], ["Gear", "Basket"]))
+    write_file("s/b.xmp", photo(["Gear|Bowl"], ["Gear", "Bowl"]))
+    write_file("s/c.xmp", photo(["Props|Bowl"], ["Bowl"]))
+    write_file("s/d.xmp", photo(["Containers|Bowl|Oak"], ["Containers", "Bowl", "Oak"]))
+    expect run_command("tree.txt s") == CommandResult {
+      exit_code: 1,
+      stdout: """
+        s/a.xmp
+          - path Gear|Basket
+          + path Props|Baskets
+          - flat Gear
+          - flat Basket
+          + flat Props
+          + flat Baskets
+        s/c.xmp
+          + flat Props
+        s/d.xmp
+          - path Containers|Bowl|Oak
+          + path Props|Bowls|Oak
+          - flat Containers
+          - flat Bowl
+          + flat Props
+          + flat Bowls
+        To review, and left as it is:
+          The path "Gear|Bowl" resembles "Props|Bowls", but no `was:` line moves it.
+            s/b.xmp
+          The path "Props|Bowl" resembles "Props|Bowls", but no `was:` line moves it.
+            s/c.xmp
+        4 sidecars: 3 would change, 2 to review, 0 failed.
         Nothing was saved. To save, add --apply.
 
         """,

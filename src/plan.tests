@@ -106,6 +106,14 @@ test "a parent's synonym waits with a path that's left for review" {
   expect photo.updated(synonyms) == photo
 }
 
+test "a synonym waits with a path of one word only if that fits just its keyword" {
+  text = "Print allowed\n  \{printable}\n  was: Release|Print|Yes\n"
+  photo = Photo { paths: "Yes", flat: "Yes, printable" }
+  expect photo.updated(text) == photo
+  expect photo.updated(text + "  was: Yes\nWeb allowed\n  was: Release|Web|Yes").paths
+    == "Yes, Print allowed"
+}
+
 test "a bare word that fits two branches is left and asked about, whatever else the photo has" {
   photo = each(
     Photo { flat: "Wrap" },

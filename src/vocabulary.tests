@@ -47,15 +47,23 @@ test "a path of one word is a bare keyword" {
   expect placed("Wrap", "Cloth\n  \{wrap}\nProps\n  Wrap") == "ambiguous: Cloth, Props|Wrap"
 }
 
-test "the end of a former path needs a parent, or to be one of the keyword's names" {
+test "the end of a former path needs the rest of it, or to be one of the keyword's names" {
   expect placed("Yes") == "leftover: Permissions|Print allowed"
-  expect placed("Permissions|Yes") == "Permissions|Print allowed"
+  expect placed("Permissions|Yes") == "stray: Permissions|Print allowed"
   expect placed("Posing") == "leftover: Poses"
-  expect placed("Posing|Froggy") == "Poses|Froggy"
+  expect placed("Posing|Froggy") == "stray: Poses|Froggy"
+  expect placed("Posing|Taco") == "stray: Poses"
 
   text = "Props\n  Baskets\n    was: Old|Basket\n    was: Old|Baskets\n"
   expect placed("Baskets", text) == "Props|Baskets"
   expect placed("Basket", text + each("    \{basket}", "    was: BASKET")) == "Props|Baskets"
+}
+
+test "the end of a former path is no rival to a name in a longer path" {
+  text = "Props\n  was: Stuff\n  Bowl\n  Dish\n    was: Old|Bowl\n    was: Old|Stuff"
+  expect placed("Stuff|Bowl", text) == "Props|Bowl"
+  expect placed("Stuff|Blue", text) == "Props|Blue"
+  expect placed("Stuff", text) == "ambiguous: Props, Props|Dish"
 }
 
 test "an old parent is a leftover unless every former path leads it to the same keyword" {
