@@ -35,6 +35,15 @@ spec fn is_called(keyword: Keyword, key: Str) -> Bool {
   ends_in(keyword.path, key) or keyword.synonyms.any(word => word.key == key)
 }
 
+// The keyword has the word by itself: as its name, as a synonym or on a `was:` line of its own.
+spec fn has_alone(keyword: Keyword, key: Str) -> Bool {
+  is_called(keyword, key) or was_called(keyword, key)
+}
+
+spec fn was_called(keyword: Keyword, key: Str) -> Bool {
+  keyword.former_paths.any(former => former is [name] and name.key == key)
+}
+
 spec fn ends_in(path: [Word], key: Str) -> Bool { path.last() is some(word) and word.key == key }
 
 // The word means this keyword, and there's no other that it could mean.
@@ -441,6 +450,47 @@ pub proof fn no_path_is_misplaced(vocabulary: Vocabulary, path: [Word], id: Id) 
     keyword.parent is some(parent)
       and parent < vocabulary.keywords.size
       and goes_by(vocabulary.keywords[parent], keys[keys.size - 2])
+  }
+}
+
+// A whole former path never moves another path just because they share its last word.
+pub proof fn no_path_moves_by_a_last_word(vocabulary: Vocabulary, path: [Word]) {
+  require path.size > 1
+  claim if vocabulary.place(path) is :found(id, rest) {
+    vocabulary.spells_out(keys_in(path)[..path.size - rest.size], id)
+  }
+
+  prove every known in 1..=path.size {
+    every id in 0..vocabulary.keywords.size {
+      if vocabulary.leads_to(path, known, id) { vocabulary.spells_out(keys_in(path)[..known], id) }
+    }
+  } by {
+    meaning_is_spelled_out(vocabulary, keys_in(path)[..known], id)
+  }
+}
+
+// The keyword has this whole path, now or on a `was:` line. Or else it has the last word by itself,
+// and the words before that spell out its parent.
+spec fn Vocabulary.spells_out(self, keys: [Text], id: Int) -> Bool {
+  decreases keys.size
+
+  key = keys.last() else return false
+  keyword = @keywords.get(id) else return false
+  if is_at(keyword, keys) or was_at(keyword, keys) { return true }
+  above = keys[..keys.size - 1]
+  has_alone(keyword, key)
+    and (above.is_empty() or (keyword.parent is some(parent) and @spells_out(above, parent)))
+}
+
+proof fn meaning_is_spelled_out(vocabulary: Vocabulary, keys: [Text], id: Id) {
+  require vocabulary.could_mean(keys, id, false)
+  claim vocabulary.spells_out(keys, id)
+  decreases keys.size
+
+  above = keys[..keys.size - 1]
+  if vocabulary.keywords[id].parent is some(parent)
+      and vocabulary.could_mean(above, parent, false) {
+    meaning_is_spelled_out(vocabulary, above, parent)
   }
 }
 
