@@ -19,6 +19,7 @@
 11. The keywords end up the same whether or not I first applied the vocabulary without answers.
 12. `--no-synonyms` itself removes nothing but synonyms, and only from flat lists.
 13. Without `--no-synonyms`, every photo ends up as if there were no such option.
+14. A whole former path never moves another path just because they share its last word.
 
 ## Other rules
 - The vocabulary is written as Lightroom's keyword list, with `was:` lines added for former names.
@@ -47,10 +48,10 @@
 - An old parent stays if no path moves it, as when a photo has `Newborn` as a path of its own beside
   `Newborn|Posing`, or has only flat words. It's listed if the vocabulary doesn't have it, and is
   otherwise treated as any bare keyword is.
-- A path's first word that isn't a top-level keyword any more has every meaning that it would have as
-  a bare word, until a later word tells them apart.
-- In a longer path, such as `Permissions|Yes`, the last word of a former path also counts as a former
-  name. Its other words don't.
+- A path's first word that isn't a top-level keyword any more can mean each keyword that has it as a name,
+  a synonym or a former name, until a later word tells them apart.
+- In a path of several words, the last word of another whole former path is no rival to those. If Props
+  has `was: Stuff`, then `Stuff|Bowl` moves to `Props|Bowl`, even if `Props|Dish` has `was: Old|Bowl`.
 - A flat word isn't bare if it's on one of the photo's paths, before or after the update, or is a
   synonym of a keyword on one. So `Wrap` isn't asked about once `Knit` has brought `Props|Wrap|Knit`.
 - An old parent's synonym goes with it. If the synonym fits another keyword too, it stays and is asked

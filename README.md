@@ -143,6 +143,8 @@ Indent with tabs or spaces. You can start from Lightroom's exported keyword list
 - `was: Wrap` is a former name, under the same parent or at the top level. `was: Newborn|Posing` is a
   whole former path. A keyword can have several of each, and its children come along, even those that
   you don't list. A former name or path can't still be in use in the same place.
+- A whole former path moves only itself and what's below it. Its last word isn't a former name, so
+  `Permissions|Yes` and `Posing|Froggy` are left and reported, unless you add `was: Yes` or `was: Posing`.
 - `{bundled}` is a synonym. It finds its keyword, and stays in a flat list that has it, unless you
   [clear it](#clearing-synonyms).
 - `[Permissions]` is a heading. It's part of paths, but isn't added to flat lists.
@@ -185,9 +187,10 @@ more, and have rules of their own.
   stays as it is.
 - A current path stays, apart from its spelling. A former path of several words goes to the keyword
   that lists it, or stays if two do.
-- Any other path of several words goes to a keyword only if its parent leads to that keyword's parent.
-  Its last word is then enough. So if Permissions above had `was: Release|Web`, the path
-  `Release|Web|Yes` would become `Permissions|Print allowed`, with no question.
+- Any other path of several words goes to a keyword only if its last word is that keyword's name, a synonym
+  or alone on a `was:` line, and the words before it lead to that keyword's parent in one of these ways. A
+  first word needs no parent. The same goes for what's above words that the vocabulary doesn't have. So a
+  whole former path never moves another path just because they share its last word.
 - The only other new paths are for bare keywords that fit exactly one keyword and can't be leftovers,
   and each of those ends up on a path. A word of an old path, or a synonym of a keyword on one, isn't
   bare.

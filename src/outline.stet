@@ -22,6 +22,18 @@ pub data Keyword {
 
 pub fn Keyword.name(self) -> read Word { @path[@path.size - 1] }
 
+pub fn Keyword.has_synonym(self, key: Str) -> Bool { @synonyms.any(word => word.key == key) }
+
+// Returns true if a `was:` line has the word alone.
+pub fn Keyword.had_name(self, key: Str) -> Bool {
+  @former_paths.any(former => former is [name] and name.key == key)
+}
+
+// Returns true for its name, a synonym or a former name.
+pub fn Keyword.is_known_as(self, key: Str) -> Bool {
+  @name().key == key or @has_synonym(key) or @had_name(key)
+}
+
 pub data Mistake { line_number: Int, problem: Problem }
 
 pub table Problem  | message: Str {

@@ -57,7 +57,7 @@ pub spec fn Vocabulary.is_only_meaning(self, word: Word, id: Int) -> Bool {
 pub spec fn Vocabulary.may_be_leftover(self, word: Word) -> Bool {
   any id, keyword in @keywords {
     @is_only_meaning(word, id)
-      and not keyword.former_paths.any(former => former is [name] and name.key == word.key)
+      and not was_called(keyword, word.key)
       and (not is_called(keyword, word.key) or @is_lost_parent(word.key))
   }
 }
@@ -102,7 +102,8 @@ pub spec fn was_at(keyword: Keyword, keys: [Text]) -> Bool {
 }
 
 // The path with these keys could mean this keyword. A current path comes first, then a whole former
-// path, and then a word below something that the rest of the path could mean.
+// path, and then a word below something that the rest of the path could mean. The last word of a
+// whole former path counts by itself only if it's bare.
 pub spec fn Vocabulary.could_mean(self, keys: [Text], id: Int, is_bare: Bool) -> Bool {
   decreases keys.size
 
@@ -110,15 +111,19 @@ pub spec fn Vocabulary.could_mean(self, keys: [Text], id: Int, is_bare: Bool) ->
   keyword = @keywords.get(id) else return false
   if @keywords.any(other => is_at(other, keys)) { return is_at(keyword, keys) }
   if keys.size == 1 {
-    was_top =
-      @keywords.any(other => was_at(other, keys) or (other.parent is none and goes_by(other, key)))
-    return goes_by(keyword, key) and (is_bare or was_top)
+    if is_bare { return goes_by(keyword, key) }
+    return has_alone(keyword, key)
+      and @keywords.any(other => has_alone(other, key) and may_have_been_top(other, key))
   }
 
   if @keywords.any(other => was_at(other, keys)) { return was_at(keyword, keys) }
-  goes_by(keyword, key)
+  has_alone(keyword, key)
     and keyword.parent is some(parent)
     and @could_mean(keys[..keys.size - 1], parent, is_bare)
+}
+
+spec fn may_have_been_top(keyword: Keyword, key: Str) -> Bool {
+  keyword.parent is none or was_called(keyword, key)
 }
 
 // A path of one word is as bare as a flat word, unless it's a top-level keyword.
@@ -143,8 +148,13 @@ pub spec fn Vocabulary.leads_to(self, path: [Word], known: Int, id: Int) -> Bool
 // The path begins with words that can mean nothing but this keyword, by its current path or an old
 // one. The rest of the path may lead somewhere else, or nowhere.
 pub spec fn Vocabulary.passes(self, path: [Word], id: Int) -> Bool {
-  0 <= id < @keywords.size
-    and any size in 1..=path.size { @can_only_mean(keys_in(path)[..size], id) }
+  keyword = @keywords.get(id) else return false
+  if path is [word] {
+    return is_at(keyword, keys_in(path))
+      or (@is_only_meaning(word, id) and may_have_been_top(keyword, word.key))
+  }
+
+  any size in 1..=path.size { @can_only_mean(keys_in(path)[..size], id) }
 }
 
 spec fn Vocabulary.can_only_mean(self, keys: [Text], id: Int) -> Bool {
@@ -246,10 +256,9 @@ pub fn Vocabulary.doubtful_fit(self, word: Word) -> Id? {
 
   [id] = @fits(word) else return none
   keyword = @keywords[id]
-  if keyword.former_paths.any(former => former is [name] and name.key == word.key) { return none }
-  is_named = keyword.name().key == word.key or keyword.synonyms.any(other => other.key == word.key)
+  if keyword.had_name(word.key) { return none }
   lost_parents = @lost_parents else @find_lost_parents()
-  if is_named and not lost_parents.has(word.key) { none } else { id }
+  if keyword.is_known_as(word.key) and not lost_parents.has(word.key) { none } else { id }
 }
 
 // Returns the keyword whose whole current path this is.
@@ -287,6 +296,12 @@ pub fn Vocabulary.lineage(self, path: [Word]) -> List<Id> {
 pub fn Vocabulary.passed_by(self, path: [Word]) -> List<Id> {
   claim every id: Id { result.has(id) == @passes(path, id) }
 
+  if path is [word] {
+    if @keyword_at(path) is some(current) { return [current] }
+    [id] = @fits(word) else return []
+    return if @keywords[id].parent is none or @keywords[id].had_name(word.key) { [id] } else { [] }
+  }
+
   keys = words.keys(path)
   var ids = List<Id>(), reached = List<Id>()
   for done in 0..path.size {
@@ -316,9 +331,7 @@ pub proof fn sure_word_is_passed(
   at: Size,
 ) {
   require vocabulary.is_sure_meaning(word, id)
-  require not vocabulary.keywords[id].former_paths.any(
-    path => path is [name] and name.key == word.key
-  )
+  require not was_called(vocabulary.keywords[id], word.key)
   require vocabulary.keywords.has(owner) and owner.former_paths.has(former)
   require at < former.size and former[at].key == word.key
   claim vocabulary.passes(former, id)
@@ -508,18 +521,29 @@ fn Vocabulary.meanings(self, keys: [Text], parents: [Id], is_bare: Bool) -> List
   }
 
   if @by_path.get(keys) is some(current) { return [current] }
-  candidates = @by_word.get(keys[keys.size - 1]) else return []
-  moved = candidates.filter(id => @keywords[id].former_paths.any(former => is_path(former, keys)))
-
-  // Nothing is above a path's first word to say which branch it's on. So if it may have been at the
-  // top level, all of its meanings count, until a later word tells them apart.
-  if keys.size == 1 {
-    was_top = not moved.is_empty() or candidates.any(id => @keywords[id].parent is none)
-    return if is_bare or was_top { candidates } else { [] }
+  key = keys[keys.size - 1]
+  candidates = @by_word.get(key) else return []
+  prove every id in candidates {
+    @keywords[id].is_known_as(key) == has_alone(@keywords[id], key)
   }
 
+  // Nothing is above a path's first word to say which branch it's on. So if it may have been at the
+  // top level, each keyword that's known by it counts, until a later word tells them apart.
+  if keys.size == 1 {
+    if is_bare { return candidates }
+    named = candidates.filter(id => @keywords[id].is_known_as(key))
+    was_top = named.any(id => @keywords[id].parent is none or @keywords[id].had_name(key))
+    return if was_top { named } else { [] }
+  }
+
+  moved = candidates.filter(id => @keywords[id].former_paths.any(former => is_path(former, keys)))
   if not moved.is_empty() { return moved }
-  candidates.filter(id => @keywords[id].parent is some(parent) and parents.has(parent))
+  prove not @keywords.any(other => was_at(other, keys))
+  prove not @keywords.any(other => is_at(other, keys))
+  candidates.filter(id => {
+    keyword = @keywords[id]
+    keyword.parent is some(parent) and parents.has(parent) and keyword.is_known_as(key)
+  })
 }
 
 fn is_path(path: [Word], keys: [Text]) -> Bool {
