@@ -565,6 +565,90 @@ test "a `was:` line with the word alone claims it" with scenarios {
   })
 }
 
+const consents = """
+  Poses
+    \{positions}
+    Swaddled
+      \{bundled}
+  [Permissions]
+    was: Release
+    Print allowed
+      \{print}
+      was: Release|Print|Yes
+    No print
+  """
+
+test "a synonym doesn't bring unknown words along, and a name or a `was:` line does"
+    with scenarios {
+  with_tool(() => {
+    write_file("tree.txt", consents)
+    write_file("s/a.xmp", photo(["Release|Print|No"], ["Release", "Print", "No"]))
+    write_file("s/b.xmp", photo(["positions|Tucked"], ["positions", "Tucked"]))
+    write_file("s/c.xmp", photo(["positions|Swaddled|Knit"], ["positions", "Swaddled", "Knit"]))
+    write_file("s/d.xmp", photo(["Poses|bundled"], ["Poses", "bundled"]))
+    write_file(
+      "s/e.xmp",
+      photo(["Release|Print|Yes|Revoked"], ["Release", "Print", "Yes", "Revoked"]),
+    )
+    expect run_command("tree.txt s") == CommandResult {
+      exit_code: 1,
+      stdout: """
+        s/c.xmp
+          - path positions|Swaddled|Knit
+          + path Poses|Swaddled|Knit
+          + flat Poses
+        s/d.xmp
+          - path Poses|bundled
+          + path Poses|Swaddled
+          + flat Swaddled
+        s/e.xmp
+          - path Release|Print|Yes|Revoked
+          + path Permissions|Print allowed|Revoked
+          - flat Release
+          - flat Yes
+          + flat Print allowed
+        Not in the vocabulary, and kept:
+          "Permissions|Print allowed|Revoked" in 1 sidecar
+          "Poses|Swaddled|Knit" in 1 sidecar
+        To review, and left as it is:
+          The path "Release|Print|No" resembles "Permissions|Print allowed", but no `was:` line moves it.
+            s/a.xmp
+          The path "positions|Tucked" resembles "Poses", but no `was:` line moves it.
+            s/b.xmp
+        5 sidecars: 3 would change, 2 to review, 0 failed.
+        Nothing was saved. To save, add --apply.
+
+        """,
+    }
+  })
+}
+
+test "a path that only resembles a permission can be answered" with scenarios {
+  with_tool(() => {
+    names = each("Release|Print|No", "Release|Yes|Expired").split('|').list()
+    path = names.join("|")
+    write_file("tree.txt", consents)
+    write_file("answers.txt", "s\n\t{path} -> Permissions|No print\n")
+    write_file("s/a.xmp", photo([path], names))
+    expect run_command("tree.txt s --answers answers.txt --apply") == CommandResult {
+      stdout: """
+        s/a.xmp
+          = answer on line 2
+          - path {path}
+          + path Permissions|No print
+          - flat Release
+          - flat {names[1]}
+          - flat {names[2]}
+          + flat No print
+        1 sidecar: 1 changed, 0 to review, 0 failed.
+
+        """,
+    }
+
+    expect read_file("s/a.xmp") == photo(["Permissions|No print"], ["No print"])
+  })
+}
+
 const shop = """
   Poses
     was: Newborn|Posing

@@ -97,6 +97,21 @@ test "a longer path moves only where the vocabulary says that it went" {
   expect placed("") == "unknown"
 }
 
+test "a synonym just before unknown words offers its keyword, and no other that it fits" {
+  text = "Poses\n  Swaddled\n    \{wrap}\nProps\n  Wrap"
+  expect placed("Poses|wrap|Blue|Knit", text) == "stray: Poses|Swaddled"
+
+  shared = "Poses\n  Swaddled\n    \{wrap}\n  Taco\n    \{wrap}"
+  expect placed("Poses|wrap|Blue", shared) == "ambiguous: Poses|Swaddled, Poses|Taco"
+}
+
+test "a synonym brings unknown words along if a name or a `was:` line leads there too" {
+  text = "Poses\n  Swaddled\n    \{wrap}\n    \{swaddled}\n    was: "
+  expect placed("Poses|swaddled|Blue", text + "Old") == "Poses|Swaddled|Blue"
+  expect placed("Poses|wrap|Blue", text + each("Wrap", "Poses|Wrap")) == "Poses|Swaddled|Blue"
+  expect placed("Poses|wrap|Blue", text + "Old|Wrap") == "stray: Poses|Swaddled"
+}
+
 test "a path that was split in two is ambiguous, until a child tells the two apart" {
   text = "Hats\n  was: Old|Knits\n  Bonnet\nWraps\n  was: Old|Knits"
   expect placed("Old|Knits", text) == "ambiguous: Hats, Wraps"
