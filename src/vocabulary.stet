@@ -466,6 +466,17 @@ pub proof fn no_path_is_misplaced(vocabulary: Vocabulary, path: [Word], id: Id) 
   }
 }
 
+// Unknown words go below a keyword only if they followed its name, or one of its `was:` lines. So a
+// synonym alone never puts them there.
+pub proof fn no_synonym_adopts_unknown_words(vocabulary: Vocabulary, path: [Word]) {
+  claim if vocabulary.place(path) is :found(id, rest) and not rest.is_empty() {
+    keyword = vocabulary.keywords[id]
+    above = keys_in(path)[..path.size - rest.size]
+    key = above[above.size - 1]
+    ends_in(keyword.path, key) or was_at(keyword, [key]) or was_at(keyword, above)
+  }
+}
+
 // A whole former path never moves another path just because they share its last word.
 pub proof fn no_path_moves_by_a_last_word(vocabulary: Vocabulary, path: [Word]) {
   require path.size > 1
