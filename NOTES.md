@@ -20,6 +20,7 @@
 12. `--no-synonyms` itself removes nothing but synonyms, and only from flat lists.
 13. Without `--no-synonyms`, every photo ends up as if there were no such option.
 14. A whole former path never moves another path just because they share its last word.
+15. A synonym alone never puts unknown words below its keyword.
 
 ## Other rules
 - The vocabulary is written as Lightroom's keyword list, with `was:` lines added for former names.

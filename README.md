@@ -147,6 +147,11 @@ Indent with tabs or spaces. You can start from Lightroom's exported keyword list
   `Permissions|Yes` and `Posing|Froggy` are left and reported, unless you add `was: Yes` or `was: Posing`.
 - `{bundled}` is a synonym. It finds its keyword, and stays in a flat list that has it, unless you
   [clear it](#clearing-synonyms).
+- A synonym doesn't bring unlisted children along. If a path ends in words that the vocabulary doesn't
+  have, and the word just before them leads to its keyword only as a synonym, as in `Poses|bundled|Blue`,
+  it's left and reported. A name or a `was:` line does bring them, whatever they say. So
+  `Release|Print|Yes|Revoked` becomes `Permissions|Print allowed|Revoked`, and the photo is tagged
+  `Print allowed`. That's listed only under "Not in the vocabulary", so read that list in a preview.
 - `[Permissions]` is a heading. It's part of paths, but isn't added to flat lists.
 - Capitals don't matter for matching, and photos get the vocabulary's spelling.
 
@@ -183,8 +188,9 @@ more, and have rules of their own.
 
 **Paths**
 - No path is lost. A path moves if, and only if, the vocabulary leads it to exactly one keyword and it
-  isn't a bare keyword that may be a leftover. The words below that keyword come along. Any other path
-  stays as it is.
+  isn't a bare keyword that may be a leftover. Unknown words below that keyword come along, but only just
+  after its name or what one of its `was:` lines has, and never after a synonym alone. Any other path stays
+  as it is.
 - A current path stays, apart from its spelling. A former path of several words goes to the keyword
   that lists it, or stays if two do.
 - Any other path of several words goes to a keyword only if its last word is that keyword's name, a synonym

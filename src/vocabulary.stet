@@ -101,6 +101,12 @@ pub spec fn was_at(keyword: Keyword, keys: [Text]) -> Bool {
   keyword.former_paths.any(former => keys_in(former) == keys)
 }
 
+// The path ends in the keyword's name or a former name, or is one of its whole former paths.
+spec fn is_named_by(keyword: Keyword, keys: [Text]) -> Bool {
+  key = keys.last() else return false
+  ends_in(keyword.path, key) or was_called(keyword, key) or was_at(keyword, keys)
+}
+
 // The path with these keys could mean this keyword. A current path comes first, then a whole former
 // path, and then a word below something that the rest of the path could mean. The last word of a
 // whole former path counts by itself only if it's bare.
@@ -134,12 +140,13 @@ pub spec fn Vocabulary.is_leftover_path(self, path: [Word]) -> Bool {
 }
 
 // The path's first `known` words can mean nothing but this keyword, and the vocabulary has none of
-// the words after them.
+// the words after them. A synonym isn't enough to bring such words along.
 pub spec fn Vocabulary.leads_to(self, path: [Word], known: Int, id: Int) -> Bool {
   1 <= known <= path.size
     and 0 <= id < @keywords.size
     and not @is_leftover_path(path)
     and (every at in known..path.size { @lacks(path[at]) })
+    and (known == path.size or is_named_by(@keywords[id], keys_in(path)[..known]))
     and every other in 0..@keywords.size {
       @could_mean(keys_in(path)[..known], other, path.size == 1) == (other == id)
     }
@@ -420,9 +427,20 @@ pub fn Vocabulary.place(self, path: [Word]) -> Placement {
   prove meanings.size < 2 or meanings[0] != meanings[1]
   match meanings {
     [] => :unknown
-    [id] => :found(id, rest)
+    [id] if rest.is_empty() or brings_children(@keywords[id], keys[..known]) => :found(id, rest)
+    [_] => :stray(meanings)
     else => :ambiguous(meanings)
   }
+}
+
+// Given a path that leads to the keyword, returns false if it does so only as a synonym.
+fn brings_children(keyword: Keyword, keys: [Text]) -> Bool {
+  claim result == is_named_by(keyword, keys)
+
+  key = keys[keys.size - 1]
+  keyword.name().key == key
+    or keyword.had_name(key)
+    or keyword.former_paths.any(former => is_path(former, keys))
 }
 
 // What mustn't happen to a path, whatever the rules for following one are.
