@@ -1125,6 +1125,48 @@ test "an answered synonym is cleared, and (keep) holds only one that's listed" w
   })
 }
 
+test "a synonym that's another keyword's name or former name isn't cleared" with scenarios {
+  with_gallery(() => {
+    write_file(
+      "tree.txt",
+      """
+        Poses
+          Swaddled
+            \{wrap}
+            \{sack}
+            \{cocoon}
+            \{bundled}
+            was: Bundled
+        Props
+          Wrap
+            \{cocoon}
+          Pouch
+            was: {each("Sack", "Old|Sack")}
+        """,
+    )
+    kept = ["Poses", "Swaddled", "wrap", "sack"]
+    write_file("s/a.xmp", flat_photo(["Swaddled", "Props", "Wrap"]))
+    write_file("s/b.xmp", photo(["Poses|Swaddled"], kept[..] + ["cocoon", "bundled"]))
+    expect run_command("tree.txt s --no-synonyms --apply") == CommandResult {
+      stdout: """
+        s/a.xmp
+          + path Poses|Swaddled
+          + path Props
+          + flat Poses
+        s/b.xmp
+          - flat cocoon
+          - flat bundled
+        2 sidecars: 2 changed, 0 to review, 0 failed.
+
+        """,
+    }
+
+    expect read_file("s/a.xmp")
+      == photo(["Poses|Swaddled", "Props"], ["Swaddled", "Props", "Wrap", "Poses"])
+    expect read_file("s/b.xmp") == photo(["Poses|Swaddled"], kept)
+  })
+}
+
 fn weighted_photo(paths: [Str], flat: [Str], weighted: [Str]) -> Text {
   xmp(
     bag("dc:subject", flat)
