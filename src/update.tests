@@ -258,7 +258,12 @@ fn without_synonyms(tree: Vocabulary, lists: Keywords) -> Keywords {
       is_synonym = on_photo.any(keyword => keyword.synonyms.any(other => other.text == word))
       is_name = on_photo.any(keyword => not keyword.is_heading and keyword.name().text == word)
       is_parent = paths.any(path => path.contains("|{word}|"))
-      not is_synonym or is_name or is_parent
+      fits_another = tree.keywords.any(keyword => {
+        names = (keyword.former_paths + [keyword.path]).map(path => path[path.size - 1].text)
+        names.has(word) and not keyword.synonyms.any(other => other.text == word)
+      })
+
+      not is_synonym or is_name or is_parent or fits_another
     })
   }
 

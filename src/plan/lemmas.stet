@@ -197,6 +197,13 @@ pub proof fn only_spare_synonyms_go(vocabulary: Vocabulary, paths: [List<Word>],
     }
   }
 
+  // A word never goes if it fits a keyword that doesn't have it as a synonym, on the photo or not.
+  claim every key in spare {
+    every keyword in vocabulary.keywords {
+      if goes_by(keyword, key) { has_key(keyword.synonyms, key) }
+    }
+  }
+
   prove every path in plan.paths {
     every id, keyword in vocabulary.keywords {
       if runs_through(path, keyword) { vocabulary.passes(path, id) }
