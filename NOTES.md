@@ -21,6 +21,7 @@
 13. Without `--no-synonyms`, every photo ends up as if there were no such option.
 14. A whole former path never moves another path just because they share its last word.
 15. A synonym alone never puts unknown words below its keyword.
+16. `--no-synonyms` never clears a word that fits a keyword which doesn't have it as a synonym.
 
 ## Other rules
 - The vocabulary is written as Lightroom's keyword list, with `was:` lines added for former names.

@@ -112,7 +112,7 @@ to a preview or to `--apply`, with or without `--answers`:
 
     tmp/main example/keywords.txt example/shoot --no-synonyms
 
-Both flat lists then lose every synonym of a keyword that the photo's paths run through, parents and
+Both flat lists then lose the synonyms of each keyword that the photo's paths run through, parents and
 headings included, whatever its capitals. Each is an ordinary line in the report, such as `- flat bundled`.
 A later run without the option doesn't put them back.
 
@@ -124,6 +124,9 @@ A later run without the option doesn't put them back.
   the report would list it.
 - A synonym stays if it's also a parent on one of the photo's paths, or the name of a keyword that they
   bring to the flat lists.
+- A word is cleared only if every keyword that it fits has it as a synonym. If it fits another by name, or
+  as the last word of a `was:` line, it stays as it does without the option. So if you have `Props|Wrap`,
+  `wrap` isn't cleared as a synonym of Swaddled. A synonym that two keywords share is cleared.
 
 ## The vocabulary
 
@@ -233,8 +236,9 @@ more, and have rules of their own.
 
 **`--no-synonyms`**
 - It takes a word from a flat list if, and only if, that's a synonym of a keyword that the paths run
-  through, and is neither a parent on one of them nor the name of a keyword that they bring to the flat
-  lists. The other words keep their order. It never takes a word that the vocabulary doesn't have.
+  through and of every other keyword that it fits, and is neither a parent on one of the paths nor the name
+  of a keyword that they bring to the flat lists. The other words keep their order. It never takes a word
+  that the vocabulary doesn't have.
 - Without answers, it changes no path, and never takes a flat word that would be asked about.
 - With answers, it clears both before and after them. So a path that an answer drops or replaces loses
   its synonyms too, even one that fits two keywords. That word then isn't asked about, and an answer to it

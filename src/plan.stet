@@ -159,18 +159,25 @@ pub fn Plan.flat_list(self, list: [Word]) -> List<Word> {
 }
 
 // Returns the keys of the synonyms that the flat lists can do without. A synonym may also be one of
-// the names that they need, or a parent on one of the paths, and then it isn't spare.
+// the names that they need, a parent on one of the paths, or the only sign of another keyword, and
+// then it isn't spare.
 pub fn Plan.spare_synonyms(self, vocabulary: Vocabulary) -> Set<Text> {
   claim every key: Text {
     result.has(key)
       == (is_synonym_on(vocabulary, @paths, key)
+        and vocabulary.is_always_synonym(key)
         and not @names.has(key)
         and not is_parent_on(@paths, key))
   }
 
   parents = parent_keys_on(@paths)
   synonyms = synonyms_of(vocabulary, keywords_on(vocabulary, @paths))
-  synonyms.filter(key => not @names.has(key) and not parents.has(key))
+  mere_synonyms = synonyms.filter(key => vocabulary.is_synonym_of_all_fits(key))
+  prove every key: Text {
+    mere_synonyms.has(key) == (synonyms.has(key) and vocabulary.is_always_synonym(key))
+  }
+
+  mere_synonyms.filter(key => not @names.has(key) and not parents.has(key))
 }
 
 fn Plan.respelled(self, word: Word) -> Word {

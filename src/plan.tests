@@ -217,15 +217,19 @@ test "what's left for review counts only for the keywords that it runs through" 
   expect Photo { paths: "Props|Wrap, cocoon" }.spare() == "accessories, cocoon"
 }
 
-test "a synonym isn't spare if it's the name of one of the photo's keywords" {
+test "a synonym isn't spare if it names a keyword that's on the photo, or that doesn't share it" {
   text = "Props\n  \{extras}\n  \{PROPS}\nProducts\n  Extras"
-  expect Photo { paths: "Props, Products" }.spare(text) == "extras"
-  expect Photo { paths: "Props, Products|Extras" }.spare(text) == ""
+  expect Photo { paths: each("Props, Products", "Props, Products|Extras") }.spare(text) == ""
+
+  shared = text + "\n    \{extras}"
+  expect Photo { paths: "Props, Products" }.spare(shared) == "extras"
+  expect Photo { paths: "Props, Products|Extras" }.spare(shared) == ""
 }
 
 test "a synonym isn't spare if it's a parent on one of the photo's paths" {
   expect Photo { paths: "Props|Wrap, Cocoon|Froggy" }.spare() == "accessories"
-  expect Photo { paths: "Props, Extras|Album" }.spare("Props\n  \{extras}\n[Extras]\n  Album") == ""
+  text = "Props\n  \{extras}\n[Extras]\n  Album" + each("", "\n  \{extras}")
+  expect Photo { paths: "Props, Extras|Album" }.spare(text) == ""
 }
 
 // Carries out answers, which have commas between them, and then lets the flat list follow.

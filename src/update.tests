@@ -319,7 +319,7 @@ test "a dropped path's synonym is cleared even if it fits two keywords, as by an
 }
 
 test "a cleared synonym comes back as the name of a keyword that an answer brings" {
-  tree = vocabulary.parse("Props\n  \{extras}\nProducts\n  Extras")
+  tree = vocabulary.parse("Props\n  \{extras}\nProducts\n  Extras\n    \{extras}")
   text = photo(["Props"], ["extras", "Props", "album"])
   update = Update(tree, text, answers_to(tree, ["album -> Products|Extras"]), no_synonyms: true)
   expect update.after[:flat] == ["Props", "Products", "Extras"]

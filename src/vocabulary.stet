@@ -90,6 +90,13 @@ pub spec fn Vocabulary.lacks(self, word: Word) -> Bool {
   every keyword in @keywords { not goes_by(keyword, word.key) }
 }
 
+// Every keyword that goes by the word has it as a synonym.
+pub spec fn Vocabulary.is_always_synonym(self, key: Str) -> Bool {
+  every keyword in @keywords {
+    if goes_by(keyword, key) { keyword.synonyms.any(word => word.key == key) }
+  }
+}
+
 pub spec fn is_at(keyword: Keyword, keys: [Text]) -> Bool { keys_in(keyword.path) == keys }
 
 // The path is the keyword's, or goes on below it.
@@ -254,6 +261,14 @@ pub fn Vocabulary.fits(self, word: Word) -> List<Id> {
   claim result.is_empty() == @lacks(word)
 
   @by_word.get(word.key) else []
+}
+
+// Returns true if every keyword that the word fits has it as a synonym.
+pub fn Vocabulary.is_synonym_of_all_fits(self, key: Str) -> Bool {
+  claim result == @is_always_synonym(key)
+
+  ids = @by_word.get(key) else return true
+  ids.all(id => @keywords[id].has_synonym(key))
 }
 
 // Returns the one keyword that a bare word fits, if the word may be a leftover from another path.

@@ -35,6 +35,7 @@ spec fn is_parent_on(paths: [List<Word>], key: Str) -> Bool {
 // The word is on the photo as a synonym, and not also as a keyword's name or as a parent.
 spec fn is_spare_synonym(vocabulary: Vocabulary, paths: [List<Word>], key: Str) -> Bool {
   is_synonym_on(vocabulary, paths, key)
+    and vocabulary.is_always_synonym(key)
     and not is_parent_on(paths, key)
     and not any name: Word { name.key == key and is_name_on(vocabulary, paths, name) }
 }
