@@ -170,6 +170,38 @@ test "each folder that a run comes across is either done or reported" (links: Li
   })
 }
 
+// Runs the command, and renames something just before one of its file operations. Returns none if
+// the run doesn't have that many.
+fn run_with_rename(command: Str, operation: Int, from: Str, to: Str) -> CommandResult? {
+  (result, paused) = sim.pause_at_file_operation(
+    operation,
+    1m,
+    () => run_command(command),
+    _ => scenarios.main_host().edit_disk(disk => {
+      with Fs, Disk, FileInfo, FileControl = edit disk {
+        expect Fs.rename(:path(system.any_path(from)), :path(system.any_path(to))) is :done
+      }
+    }),
+  )
+
+  if paused is none { none } else { result }
+}
+
+test "a folder that's renamed at any point in a run is done or reported" with scenarios {
+  with_tool(() => {
+    write_file("shoot/153/b.xmp", old_photo())
+    operation = each(1..=60)
+    result = run_with_rename("tree.txt shoot", operation, "shoot/153", "shoot/153 done") else return
+    expect operation < 60  // So no operation was left out.
+    if result.exit_code == 0 {
+      expect result.stdout.contains("\n2 sidecars: 2 would change, 0 to review, 0 failed.\n")
+    } else {
+      expect result.exit_code == 3 and result.stdout.contains(" 1 failed.\n")
+      expect result.stderr == "keyword-tree: shoot/153: no such file or folder\n"
+    }
+  })
+}
+
 test "a damaged sidecar is reported and left, and the rest are done" with scenarios {
   with_tool(() => {
     damaged = old_photo().replace("</rdf:RDF>", "")
