@@ -202,6 +202,68 @@ test "a folder that's renamed at any point in a run is done or reported" with sc
   })
 }
 
+const library: List<Text> = [
+  "lib/a/1.xmp", "lib/b/2.xmp", "lib/b/3.xmp", "lib/b/day/4.xmp", "lib/b/night/5.xmp",
+  "lib/c/6.xmp",
+]
+
+// Moves something at each point of a run in turn, and returns how often a save undid the move.
+fn check_move(command: Str, from: Str, to: Str) -> Int {
+  var operation = 0, is_over = false, undone = 0
+  while not is_over {
+    operation += 1
+    with_tool(() => {
+      for name in library { write_file(name, old_photo()) }
+      result = run_with_rename(command, operation, from, to) else {
+        is_over = true
+        return
+      }
+
+      if read_file(from) is not none {
+        undone += 1
+        return
+      }
+
+      for name in library {
+        if name.starts_with(from) and result.exit_code == 3 { continue }
+        now = name.replace(from, to)
+        expect result.stdout.lines().any(line => line == name or line == now)
+        expect read_file(now) == if command.contains("--apply") { new_photo() } else { old_photo() }
+      }
+
+      if result.exit_code == 3 {
+        expect result.stderr.starts_with("keyword-tree: {from}: ")
+        expect result.stderr.lines().size == 1 and result.stdout.contains(" 1 failed.\n")
+      } else {
+        expect result.exit_code == 0 and result.stderr == ""
+      }
+    })
+  }
+
+  undone
+}
+
+test "wherever and whenever a folder is moved, it's done or is one failure" with scenarios {
+  set_time_limit(120s)
+  to = each("lib/b done", "lib/a/b", "lib/c/b")
+  expect check_move(each("tree.txt lib", "tree.txt lib --apply"), "lib/b", to) == 0
+}
+
+test "a folder that's moved from one named folder to another is done or is one failure"
+    with scenarios {
+  to = each("lib/a/day", "lib/c/day")
+  expect check_move("tree.txt lib/a lib/b lib/c", "lib/b/day", to) == 0
+}
+
+test "a moved sidecar is done or is one failure, unless it was just being replaced" with scenarios {
+  set_time_limit(120s)
+  to = each("lib/b/2 done.xmp", "lib/a/2.xmp", "lib/c/2.xmp")
+  expect check_move("tree.txt lib", "lib/b/2.xmp", to) == 0
+
+  // A save renames four operations after it last sees that the old file is there.
+  expect check_move("tree.txt lib --apply", "lib/b/2.xmp", to) == 4
+}
+
 test "a damaged sidecar is reported and left, and the rest are done" with scenarios {
   with_tool(() => {
     damaged = old_photo().replace("</rdf:RDF>", "")
