@@ -73,6 +73,12 @@
   its hard links.
 - A sidecar that's named twice is done once, under the first name, even if the other is spelled
   differently or goes through a link.
+- A folder that vanishes is one failure, with all that wasn't yet done in it, even after the search. If
+  the search finds it under a new name, it's done there, and the old name can still be a failure.
+- A name that vanishes between being listed and being looked at is a failure even if it's named like a
+  raw file, since it may have been a folder.
+- A folder or a sidecar on the command line has to be there before the search begins, or the exit code
+  is 2. If it vanishes later, that's a failure like any other.
 - A link that can't be followed, as in a loop or behind a locked folder, counts as leading nowhere.
 - Each link is its own failure, even if two lead to one folder. A link to a hidden folder is one too,
   unless that folder is named.

@@ -44,12 +44,22 @@ A link inside a searched folder isn't followed. It's reported as one failure if 
 to nowhere, or is named like a sidecar. A link to a folder is no failure if the run searches that folder
 anyway, so name the link too. Hidden links, and links to other files such as raws, are passed over.
 
+A folder or a sidecar that's renamed, moved or removed during a run or a preview is either done, or named
+as one failure, and the rest are done. Then run it again. Each folder is listed twice, so that a move from
+one to another is noticed. These limits remain:
+
+- The search comes first. What leaves before its folder is first listed, or arrives after the second
+  listing, isn't seen. Something that's moved twice during the search, by itself or with its parent, can
+  be missed too.
+- If a sidecar is renamed in the instant before its new file takes its place, the update is saved under the
+  old name, and the renamed one keeps its old keywords.
+
 | Exit code | Meaning |
 |-|-|
 | 0 | There's nothing to review. |
 | 1 | Some keywords need review. |
 | 2 | It didn't start, because of the arguments, the vocabulary or the answers. |
-| 3 | Some sidecars or folders couldn't be read or saved, or a link wasn't followed. |
+| 3 | Some sidecars or folders vanished or couldn't be read or saved, or a link wasn't followed. |
 
 ## Answering the report
 
@@ -267,6 +277,7 @@ Only tested:
 - That the XML reader sees every tag and decodes text correctly, and that it picks the right lists by
   their namespace and depth. Also that it doesn't refuse a sound sidecar.
 - Finding the sidecars, the folders that can't be searched and the links that count as failures.
+- That what's moved during a run is done, or is named and counted as one failure.
 - The rest of the report: its wording, the changes, answers and totals that it shows, which sidecars it
   names under a question, and the choices that it offers for a path.
 - What the report lists as not in the vocabulary, and so which of those words and paths an answer can

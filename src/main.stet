@@ -102,13 +102,12 @@ fn run(options: Options) -> u8 {
   given = if options.answers is some(file) { read_answers(file.path(), tree) } else { Answers() }
   var summary = Report(is_preview: not options.apply)
   search = find_sidecars(options.paths)
-  for _, error in search.failures {
-    invariant every real, _ in search.failures { _rest.has(real) or summary.has_failures() }
+  for real, error in search.failures {
+    invariant every done, _ in search.failures { _rest.has(done) or summary.has_failures() }
     invariant not summary.has_questions()
     invariant if summary.has_failures() { complain called }
 
-    complain(error.unquoted())
-    summary.add_failure()
+    report_failure(edit summary, search, real, error.unquoted())
   }
 
   for real, path in search.sidecars {
@@ -124,12 +123,11 @@ fn run(options: Options) -> u8 {
     name = path.display()
     place = answers.place_at(real)
     update = update_file(tree, given, place, path, options.no_synonyms, options.apply) catch e {
-      complain(match e {
+      report_failure(edit summary, search, real, match e {
         io.Error(error) => error.unquoted()
         scan.ParseError(error) => "{name}:{error.line}: {error.message}"
       })
 
-      summary.add_failure()
       continue
     }
 
@@ -142,6 +140,11 @@ fn run(options: Options) -> u8 {
 
   print_lines(summary.lines(tree))
   summary.exit_code()
+}
+
+fn report_failure(edit summary: Report, search: Search, real: Str, message: Str) {
+  (cause, reason) = search.cause_of(real, message)
+  if summary.add_failure(cause) { complain(reason) }
 }
 
 spec fn was_asked() -> Bool {
@@ -207,14 +210,24 @@ fn locate(place: Str, answers_file: Path) -> Place {
 type Search {
   sidecars: Map<Text, Path> = Map(),
   failures: Map<Text, io.Error> = Map(),
-  folders: Set<Text> = Set(),
+  folders: Map<Text, Path> = Map(),
   links: Map<Text, Path> = Map(),
+  // What's known to be neither a folder nor a link, and needs no second look.
+  files: Set<Text> = Set(),
 }
 
+// `name` is its path below an operand. `kind` is none if it went after its folder was listed.
+type Entry { name: Text, path: Path, kind: system.FileKind? }
+
 fn find_sidecars(operands: [cli.File]) -> Search {
+  named = operands.map(operand => Operand(operand.path())) catch io.Error(e) {
+    fail Refusal { message: e.unquoted() }
+  }
+
+  // What's moved during one pass can slip into a folder that has been listed. The other finds it.
   var search = Search {}
-  for operand in operands {
-    search.add(operand.path()) catch io.Error(e) { fail Refusal { message: e.unquoted() } }
+  for _ in 0..2 {
+    for operand in named { search.add(operand) }
   }
 
   // This comes last, since any operand may be the folder that a link leads to.
@@ -224,43 +237,102 @@ fn find_sidecars(operands: [cli.File]) -> Search {
   search
 }
 
-fn Search.add(edit self, path: Path) {
+type Operand { path: Path, real: Text, is_folder: Bool }
+
+fn Operand.new(path: Path) -> Operand {
   stat = io.stat(path) else fail io.error(path, :missing)
   real = io.real_path(path)
-  if stat.kind is not :folder {
-    // A pattern such as shoot/* also matches raw files and backups.
-    if not is_xmp(path.display()) {
-      fail Refusal { message: "{path.display()}: it isn't a folder or an .xmp file" }
-    }
 
-    _ = @sidecars.get_or_insert(real, path)
+  // A pattern such as shoot/* also matches raw files and backups.
+  if stat.kind is not :folder and not is_xmp(path.display()) {
+    fail Refusal { message: "{path.display()}: it isn't a folder or an .xmp file" }
+  }
+
+  Operand { path, real, is_folder: stat.kind is :folder }
+}
+
+// A search follows no links, so a name below a real path is real too.
+fn Operand.real_path(self, below: Str) -> Text {
+  if below.is_empty() { @real } else { "{@real.trim_suffix("/")}/{below}" }
+}
+
+fn Search.add(edit self, top: Operand) {
+  if not top.is_folder {
+    _ = @sidecars.get_or_insert(top.real, top.path)
     return
   }
 
-  // A walk follows no links, so a name below a real path is real too.
-  @folders.add(real)
-  top = real.trim_suffix("/")
-  entries = io.walk(
-    path,
-    below => not is_hidden(below),
-    (below, error) => @failures.put("{top}/{below}", error),
-  )
-  for entry in entries {
-    if is_hidden(entry.name) { continue }
-    if entry.stat.kind is :folder {
-      @folders.add("{top}/{entry.name}")
-    } else if entry.stat.kind is :link {
-      @links.put("{top}/{entry.name}", entry.path)
-      @failures.put("{top}/{entry.name}", io.error(entry.path, :link))
-    } else if is_xmp(entry.name) {
-      _ = @sidecars.get_or_insert("{top}/{entry.name}", entry.path)
+  _ = @folders.get_or_insert(top.real, top.path)
+  for entry in @walk(top) {
+    real = top.real_path(entry.name)
+    match entry.kind {
+      // Whatever its name, it may have been a folder.
+      none => @failures.put(real, io.error(entry.path, :missing))
+      some(:folder) => _ = @folders.get_or_insert(real, entry.path)
+      some(:link) => {
+        @links.put(real, entry.path)
+        @failures.put(real, io.error(entry.path, :link))
+      }
+      else => {
+        @files.add(real)
+        if is_xmp(entry.name) { _ = @sidecars.get_or_insert(real, entry.path) }
+      }
     }
   }
 }
 
+// Returns what's below the operand, sorted by name. io.walk would pass over whatever vanishes.
+fn Search.walk(edit self, top: Operand) -> List<Entry> {
+  var found = List<Entry>()
+  var pending: List<Entry> = [Entry { name: "", path: top.path, kind: :folder }]
+  while pending.pop() is some(folder) {
+    entries = @list(top, folder) catch e {
+      @failures.put(top.real_path(folder.name), e)
+      continue
+    }
+
+    pending += entries.filter(entry => entry.kind is some(:folder)).reversed()
+    found += entries
+  }
+
+  found.sort_by(entry => entry.name[..])
+  found
+}
+
+// Leaves out hidden names, and the files that are already known.
+fn Search.list(self, top: Operand, folder: Entry) -> List<Entry> {
+  real = top.real_path(folder.name)
+  names = io.list_names(folder.path)
+    .filter(last => not is_hidden(last) and not @files.has("{real}/{last}"))
+  if names.is_empty() { return [] }
+  kinds = Map.of(io.list(folder.path), entry => (entry.name, entry.stat.kind))
+  names.map(last => {
+    name = if folder.name.is_empty() { last } else { "{folder.name}/{last}" }
+    path = top.path.inside(name) else panic("a listed name is inside its folder")
+    Entry { name, path, kind: kinds.get(last) }
+  })
+}
+
+// Returns the real path of what a failure is down to, and its message. If a searched folder above
+// it has gone, that's the outermost such folder, so that all of its photos are one failure.
+fn Search.cause_of(self, real: Str, message: Str) -> (Text, Text) {
+  for at, byte in real.bytes {
+    if byte == '/' and @folders.get(real[..at]) is some(folder) and is_gone(folder) {
+      return (real[..at], io.error(folder, :missing).unquoted())
+    }
+  }
+
+  (real, message)
+}
+
+// A folder that can't be looked at may still be there.
+fn is_gone(folder: Path) -> Bool {
+  (io.stat(folder) is none) catch _ { false }
+}
+
 // Returns true if no photo is missed by passing over the link. This only looks at what it leads to,
 // and never opens that. What can't be looked at may be a folder on a drive that's unplugged.
-fn is_harmless(link: Path, searched: Set<Text>) -> Bool {
+fn is_harmless(link: Path, searched: Map<Text, Path>) -> Bool {
   target = link.any_links()
   stat = (io.stat(target) catch _ { none }) else return false
   if stat.kind is not :folder { return not is_xmp(link.display()) }
@@ -270,7 +342,7 @@ fn is_harmless(link: Path, searched: Set<Text>) -> Bool {
 fn is_xmp(name: Str) -> Bool { name.lower_ascii().ends_with(".xmp") }
 
 // This leaves out trash folders, and the ._NAME.xmp files that a Mac puts on memory cards.
-fn is_hidden(name: Str) -> Bool { name.split('/').any(part => part.starts_with(".")) }
+fn is_hidden(name: Str) -> Bool { name.starts_with(".") }
 
 fn update_file(
   tree: Vocabulary,

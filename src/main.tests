@@ -1,6 +1,7 @@
 // These tests run the real main on a simulated machine.
 import file_details
 import sim
+import system { FakeDisk }
 import server/scenarios { CommandResult, read_file, run_command, write_file }
 import ./samples { bag, gallery, photo, studio, xmp }
 import ./sidecar
@@ -262,6 +263,27 @@ test "a moved sidecar is done or is one failure, unless it was just being replac
 
   // A save renames four operations after it last sees that the old file is there.
   expect check_move("tree.txt lib --apply", "lib/b/2.xmp", to) == 4
+}
+
+test "a name that's gone for good just after it's listed is a failure"
+    with Fs, Disk, FileInfo, FileControl = FakeDisk.new() {
+  Fs.files["s/a.xmp"] = []
+  name = each("153", "b.xmp")
+  Fs.list.answer_next(:ok(["a.xmp", name]))
+  var search = Search {}
+  search.add(Operand("s"))
+  expect search.sidecars.keys() == ["/here/s/a.xmp"]
+  expect search.failures.map((_, error) => error.unquoted()) == ["s/{name}: no such file or folder"]
+}
+
+test "a named folder that goes before its turn is a failure, and no refusal"
+    with Fs, Disk, FileInfo, FileControl = FakeDisk.new() {
+  Fs.files["s/a.xmp"] = []
+  named = Operand("s")
+  io.rename("s", "done")
+  var search = Search {}
+  search.add(named)
+  expect search.failures.map((_, error) => error.unquoted()) == ["s: no such file or folder"]
 }
 
 test "a damaged sidecar is reported and left, and the rest are done" with scenarios {

@@ -11,15 +11,16 @@ pub type Report {
   done: Int = 0,
   changed: Int = 0,
   to_review: Int = 0,
-  failed: Int = 0,
+  // The real paths of what failed.
+  failed: Set<Text> = Set(),
   // The sidecars that raise each question. One decision usually settles them all.
   questions: Map<Question, List<Text>> = Map(),
   // How many sidecars have each keyword that the vocabulary doesn't.
   unknown: Map<Text, Int> = Map(),
 }
-  claim @failed >= 0 and @to_review >= 0 and (@to_review == 0) == @questions.is_empty()
+  claim @to_review >= 0 and (@to_review == 0) == @questions.is_empty()
 
-pub spec fn Report.has_failures(self) -> Bool { @failed > 0 }
+pub spec fn Report.has_failures(self) -> Bool { not @failed.is_empty() }
 
 pub spec fn Report.has_questions(self) -> Bool { not @questions.is_empty() }
 
@@ -46,14 +47,15 @@ pub fn Report.add(edit self, name: Str, update: Update) {
   for text in Set.of(update.unknown) { @unknown.increment(text) }
 }
 
-pub fn Report.add_failure(edit self) { @failed += 1 }
+// Returns false if it was already counted.
+pub fn Report.add_failure(edit self, real: Str) -> Bool { @failed.add(real) }
 
 pub fn Report.exit_code(self) -> u8 {
   claim (result == 3) == @has_failures()
   claim (result == 1) == (@has_questions() and not @has_failures())
   claim (result == 0) == (not @has_questions() and not @has_failures())
 
-  if @failed > 0 { return 3 }
+  if not @failed.is_empty() { return 3 }
   if @to_review > 0 { 1 } else { 0 }
 }
 
@@ -74,10 +76,10 @@ pub fn Report.lines(self, vocabulary: Vocabulary) -> List<Text> {
   if not @questions.is_empty() { lines.push("To review, and left as it is:") }
   lines += @review_lines(vocabulary)
   verb = if @is_preview { "would change" } else { "changed" }
-  counts = [(@changed, verb), (@to_review, "to review"), (@failed, "failed")].map(
+  counts = [(@changed, verb), (@to_review, "to review"), (@failed.size, "failed")].map(
     ((count, label)) => "{count.with_commas()} {label}"
   )
-  lines.push("{sidecars(@done + @failed)}: {counts.join(", ")}.")
+  lines.push("{sidecars(@done + @failed.size)}: {counts.join(", ")}.")
   if @is_preview and @changed > 0 { lines.push("Nothing was saved. To save, add --apply.") }
   lines
 }
