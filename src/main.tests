@@ -1118,6 +1118,44 @@ test "an answers file that can't be read stops the run, and an empty one is fine
   })
 }
 
+test "a second --answers is refused, and nothing is saved" with scenarios {
+  with_tool(() => {
+    write_file("tree.txt", "Poses\n\twas: Posing\n")
+    write_file("shoot.txt", "s\n\tsepia -> (keep)\n")
+    write_file("all.txt", ".\n\tsepia -> (drop)\n")
+    write_file("s/a.xmp", photo(["Posing"], ["Posing", "sepia"]))
+    command = each(
+      "tree.txt s --answers shoot.txt --answers all.txt --apply",
+      "tree.txt --answers=all.txt s --apply --answers all.txt",
+    )
+
+    result = run_command(command)
+    expect result.exit_code == 2 and result.stdout == ""
+    expect result.stderr.lines()[0].contains("--answers")
+    expect run_command("tree.txt s") == CommandResult {
+      stdout: """
+        s/a.xmp
+          - path Posing
+          + path Poses
+          - flat Posing
+          + flat Poses
+        Not in the vocabulary, and kept:
+          "sepia" in 1 sidecar
+        1 sidecar: 1 would change, 0 to review, 0 failed.
+        Nothing was saved. To save, add --apply.
+
+        """,
+    }
+  })
+}
+
+test "a flag can be repeated" with scenarios {
+  with_tool(() => {
+    expect run_command("tree.txt shoot --apply --no-synonyms --apply --no-synonyms")
+      == CommandResult { stdout: changes_to_a + "1 sidecar: 1 changed, 0 to review, 0 failed.\n" }
+  })
+}
+
 fn with_gallery(scene: fn()) {
   scenarios.run(main, autostart: false, files: [("tree.txt", gallery)], scene)
 }
