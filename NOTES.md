@@ -13,7 +13,8 @@
 7. A preview writes nothing, and a crash never leaves half a sidecar.
 8. No photo gets a keyword from a loose word that my vocabulary shows may be a leftover, unless a
    `was:` line claims that word alone, or I've answered it.
-9. A run that passes over a folder of mine, other than a hidden one, never exits with 0 or 1.
+9. A run that passes over a folder or an answers file of mine, other than a hidden folder, never exits
+   with 0 or 1.
 10. An answer never changes a photo outside its place, or one whose report wouldn't list that word or
     path.
 11. The keywords end up the same whether or not I first applied the vocabulary without answers.

@@ -113,7 +113,8 @@ that leaves something new to list, answers apply to it too. An answer that match
 
 A mistake stops the run before anything is saved, and names the first bad line. That includes a place
 that isn't an existing folder or .xmp file, a former path or a synonym on the right, and a second answer
-to the same thing for the same place.
+to the same thing for the same place. A second `--answers` stops it too, so keep all your answers in one
+file.
 
 ## Clearing synonyms
 

@@ -45,7 +45,7 @@ claim never uses files except [
 fn main() -> u8 {
   claim every run returned code { result == code }
 
-  options = cli.read<Options>("keyword-tree") catch e { return cli.report(e) }
+  options = cli.read<Options>("keyword-tree", reject_repeats: true) catch e { return cli.report(e) }
   run(options) catch refusal {
     complain(refusal.message)
     2
