@@ -181,7 +181,8 @@ either of these holds:
 
 The photo's other words never settle it, but a flat word that one of the new paths needs isn't asked
 about. A `was:` line with the word alone, under the keyword, overrides both. Take care with that:
-`was: Yes` claims every bare `Yes`, even one that came from `Release|Web|Yes`.
+`was: Yes` claims every bare `Yes`, even one that came from `Release|Web|Yes`. If Permissions had
+`was: Release|Web`, it would move that path too.
 
 A path that has the vocabulary's words in a place that the vocabulary doesn't explain is left and
 reported too.
