@@ -18,32 +18,23 @@
 10. An answer never changes a photo outside its place, or one whose report wouldn't list that word or
     path.
 11. The keywords end up the same whether or not I first applied the vocabulary without answers.
-12. `--no-synonyms` itself removes nothing but synonyms, and only from flat lists.
-13. Without `--no-synonyms`, every photo ends up as if there were no such option.
-14. A whole former path never moves another path just because they share its last word.
-15. A synonym alone never puts unknown words below its keyword.
-16. `--no-synonyms` never clears a word that fits a keyword which doesn't have it as a synonym.
+12. `--no-synonyms` itself removes nothing but synonyms, and only from flat lists. It never clears a
+    word that fits a keyword which doesn't have it as a synonym.
+13. A whole former path never moves another path just because they share its last word.
+14. A synonym alone never puts unknown words below its keyword.
 
 ## Other rules
-- The vocabulary is written as Lightroom's keyword list, with `was:` lines added for former names.
-- The lists that are updated are `lr:hierarchicalSubject`, `dc:subject` and `lr:weightedFlatSubject`.
-  A whole path in a flat list, such as `Newborn|Posing`, is kept as a word that the vocabulary doesn't
+- A whole path in a flat list, such as `Newborn|Posing`, is kept as a word that the vocabulary doesn't
   have.
-- Other programs' own lists, such as `digiKam:TagsList`, keep the old keywords. That's pointed out only
-  for a sidecar that changes.
-- Without `--no-synonyms`, a synonym stays on a photo, since Lightroom puts synonyms in the flat list on
-  purpose. A former name is replaced.
-- For `--no-synonyms`, a path that's left for review runs through a keyword only by its current path. So
-  `Newborn|Posing|Baskets` doesn't clear the synonyms of Poses, just as it doesn't bring `Poses`.
-- Being the last word of a path that's left for review doesn't hold a synonym in a flat list. Beside
-  `Poses|Swaddled`, the path `cocoon` stays and is asked about, and the flat word `cocoon` is cleared.
-- `--no-synonyms` keeps a synonym that's also the name of one of the photo's keywords, or a parent on one
-  of its paths, because of rules 3 and 4. So if Props has the synonym `extras`, a photo with `Props` and
-  `Products|Extras` keeps `Extras`.
-- It clears a synonym that two keywords share even if an answer takes away the path that it came with,
-  because of rule 11. That word isn't asked about, and no answer is applied to it.
-- Synonyms are cleared before a photo's answers, and again after them. If an answer brings a keyword
-  whose name was just cleared as a synonym, that's a new flat word, which goes at the end.
+- Other programs' own lists keep the old keywords. Only those named TagsList, LastKeywordXMP or
+  CatalogSets are pointed out, and only for a sidecar that changes.
+- For `--no-synonyms`, a path that's left for review counts only as far as it's a current path, and its
+  last word holds no synonym in a flat list. So `Newborn|Posing|Baskets` doesn't clear the synonyms of
+  Poses. Beside `Poses|Swaddled`, the path `cocoon` is asked about, and the flat word `cocoon` is cleared.
+- `--no-synonyms` clears before a photo's answers and again after them, because of rule 11. So a synonym
+  that two keywords share goes even if an answer takes away its path, with no question and no answer
+  applied to it. If an answer brings a keyword whose name was just cleared, that's a new flat word, which
+  goes at the end.
 - A path that's in the vocabulary means itself. Failing that, a `was:` line that has the whole path
   wins over a renamed parent or a synonym.
 - A top-level keyword's path means itself too. The path `Approved` stays, with no question, even if
@@ -68,7 +59,8 @@
 - A synonym or a heading that's in a flat list keeps its spelling, and so does a path that's left for
   review.
 - A list that a sidecar lacks goes after its last keyword list, and declares its own namespace.
-- An XML comment inside a keyword list belongs to the item after it, and is removed with that item.
+- An XML comment inside a keyword list belongs to the item after it, and is removed with that item. It
+  can also be lost when that keyword is respelled or repeated.
 - A sidecar with a DOCTYPE, two of the same list, or keywords that aren't plain list items is refused.
 - A sidecar that's already up to date isn't rewritten. One that's saved keeps its permissions, but not
   its hard links.
@@ -80,10 +72,9 @@
   raw file, since it may have been a folder.
 - A folder or a sidecar on the command line has to be there before the search begins, or the exit code
   is 2. If it vanishes later, that's a failure like any other.
-- A link that can't be followed, as in a loop or behind a locked folder, counts as leading nowhere.
-- Each link is its own failure, even if two lead to one folder. A link to a hidden folder is one too,
-  unless that folder is named.
-- A link to a sidecar is a failure even if the run does that sidecar anyway.
+- Each link that isn't followed is its own failure, even if two lead to one folder, or the run does its
+  sidecar anyway. That includes a link to a hidden folder that isn't named. One that loops, or leads
+  behind a locked folder, counts as leading nowhere.
 - An answer is for a flat word and a path alike, but only for the one that's listed. So
   `Poses|Froggy -> (drop)` takes that text out of a flat list, and leaves the current path.
 - Paths that answers bring go after those that the vocabulary brings, in the flat words' order.
@@ -94,8 +85,9 @@
   vocabulary's spelling once a path has it.
 - `(drop)` and `(keep)` can have any capitals, and never name a keyword. A heading is written without
   its brackets in an answer.
-- If the answers file is a link, its places are relative to the folder that it's really in.
+- If the answers file is a link, its places are relative to the folder that it's really in. A link is a
+  sidecar's place if either its own name or its target's ends in .xmp.
 - A place's capitals matter if they do on its disk. One that can't be looked at is a mistake, even if
   it has no answers.
-- A link is a sidecar's place if either its own name or its target's ends in .xmp.
-- An answer can't name a word that's blank, begins with `# `, or has `->` or a line break in it.
+- An answer can't name a word that's blank, is `#`, begins with `# `, or has `->` or a line break in it.
+  Nor can a word with a control or direction character be answered as the report shows it.
