@@ -3,7 +3,7 @@ import file_details
 import sim
 import system { FakeDisk }
 import server/scenarios { CommandResult, read_file, run_command, write_file }
-import ./samples { bag, gallery, photo, studio, xmp }
+import ./samples { bag, flat_photo, gallery, photo, studio, weighted_photo, xmp }
 import ./sidecar
 import ./words
 
@@ -11,11 +11,12 @@ fn old_photo() -> Text { photo(["Stuff|Wrap"], ["Stuff", "Wrap"]) }
 
 fn new_photo() -> Text { photo(["Props|Wrap"], ["Wrap", "Props"]) }
 
-fn with_tool(scene: fn()) {
+// Runs the scene on a machine that has this vocabulary in tree.txt, and an old photo in shoot/.
+fn with_tool(tree: Str, scene: fn()) {
   scenarios.run(
     main,
     autostart: false,
-    files: [("tree.txt", studio), ("shoot/a.xmp", old_photo())],
+    files: [("tree.txt", tree), ("shoot/a.xmp", old_photo())],
     scene,
   )
 }
@@ -30,7 +31,7 @@ const changes_to_a = """
   """
 
 test "a preview shows the changes and saves none" with scenarios {
-  with_tool(() => {
+  with_tool(studio, () => {
     summary = "1 sidecar: 1 would change, 0 to review, 0 failed.\nNothing was saved. To save, add --apply.\n"
     expect run_command("tree.txt shoot") == CommandResult { stdout: changes_to_a + summary }
     expect read_file("shoot/a.xmp") == old_photo()
@@ -38,7 +39,7 @@ test "a preview shows the changes and saves none" with scenarios {
 }
 
 test "--apply saves them, and a second run has nothing to do" with scenarios {
-  with_tool(() => {
+  with_tool(studio, () => {
     paths = each("shoot", "shoot/", "shoot/a.xmp", "shoot shoot/a.xmp")
     expect run_command("tree.txt {paths} --apply")
       == CommandResult { stdout: changes_to_a + "1 sidecar: 1 changed, 0 to review, 0 failed.\n" }
@@ -49,14 +50,14 @@ test "--apply saves them, and a second run has nothing to do" with scenarios {
 }
 
 test "a sidecar is counted once, however its path is spelled" with scenarios {
-  with_tool(() => {
+  with_tool(studio, () => {
     again = each("./shoot", "shoot//a.xmp", "/here/shoot", "shoot/../shoot/a.xmp", ".")
     expect run_command("tree.txt shoot {again}") == run_command("tree.txt shoot")
   })
 }
 
 test "folders are searched for sidecars that aren't hidden" with scenarios {
-  with_tool(() => {
+  with_tool(studio, () => {
     others = ["shoot/._a.xmp", "shoot/.trash/c.xmp", "shoot/a.cr3"]
     for name in others[..] + ["shoot/day 2/b.CR3.XMP"] { write_file(name, old_photo()) }
     expect run_command("tree.txt shoot --apply").stdout
@@ -75,7 +76,7 @@ fn make_link(at: Str, target: Str) {
 }
 
 test "a link to a folder, or to nowhere, is one failure, and the rest are done" with scenarios {
-  with_tool(() => {
+  with_tool(studio, () => {
     for name in ["archive/b.xmp", "archive/c.xmp", "shoot/.trash/d.xmp"] {
       write_file(name, old_photo())
     }
@@ -93,7 +94,7 @@ test "a link to a folder, or to nowhere, is one failure, and the rest are done" 
 }
 
 test "a link is no failure if its folder is searched anyway" with scenarios {
-  with_tool(() => {
+  with_tool(studio, () => {
     write_file("archive/2026/b.xmp", old_photo())
     make_link("shoot/old", "../archive/2026")
     make_link("shoot/self.xmp", ".")
@@ -108,7 +109,7 @@ test "a link is no failure if its folder is searched anyway" with scenarios {
 }
 
 test "hidden links, and links to other files, are passed over" with scenarios {
-  with_tool(() => {
+  with_tool(studio, () => {
     write_file("raws/a.cr3", "raw")
     make_link("shoot/a.cr3", "../raws/a.cr3")
     make_link("shoot/.raws", "../raws")
@@ -141,7 +142,7 @@ fn is_searched(folder: Folder, named: [Folder]) -> Bool {
 
 test "each folder that a run comes across is either done or reported" (links: Links, named: Folders)
     with scenarios {
-  with_tool(() => {
+  with_tool(studio, () => {
     write_file("a.cr3", "raw")
     for folder in Folder.all { write_file("{folder.path}/a.xmp", old_photo()) }
     var missed = List<Text>()
@@ -189,7 +190,7 @@ fn run_with_rename(command: Str, operation: Int, from: Str, to: Str) -> CommandR
 }
 
 test "a folder that's renamed at any point in a run is done or reported" with scenarios {
-  with_tool(() => {
+  with_tool(studio, () => {
     write_file("shoot/153/b.xmp", old_photo())
     operation = each(1..=60)
     result = run_with_rename("tree.txt shoot", operation, "shoot/153", "shoot/153 done") else return
@@ -213,7 +214,7 @@ fn check_move(command: Str, from: Str, to: Str) -> Int {
   var operation = 0, is_over = false, undone = 0
   while not is_over {
     operation += 1
-    with_tool(() => {
+    with_tool(studio, () => {
       for name in library { write_file(name, old_photo()) }
       result = run_with_rename(command, operation, from, to) else {
         is_over = true
@@ -287,7 +288,7 @@ test "a named folder that goes before its turn is a failure, and no refusal"
 }
 
 test "a damaged sidecar is reported and left, and the rest are done" with scenarios {
-  with_tool(() => {
+  with_tool(studio, () => {
     damaged = old_photo().replace("</rdf:RDF>", "")
     write_file("shoot/0.xmp", damaged)
     write_file("shoot/1.xmp", [0xff, 0xfe])
@@ -303,7 +304,7 @@ test "a damaged sidecar is reported and left, and the rest are done" with scenar
 }
 
 test "a failure outranks a question in the exit code, and both are reported" with scenarios {
-  with_tool(() => {
+  with_tool(studio, () => {
     write_file("more/b.xmp", photo([], ["Wrap"]))
     write_file("more/locked/c.xmp", old_photo())
 
@@ -324,7 +325,7 @@ test "a failure outranks a question in the exit code, and both are reported" wit
 }
 
 test "a change that couldn't be saved isn't reported as made" with scenarios {
-  with_tool(() => {
+  with_tool(studio, () => {
     scenarios.main_host().edit_disk(disk => disk.free_bytes = 0)
     expect run_command("tree.txt shoot --apply") == CommandResult {
       exit_code: 3,
@@ -337,7 +338,7 @@ test "a change that couldn't be saved isn't reported as made" with scenarios {
 }
 
 test "dropping a repeat is shown as a change" with scenarios {
-  with_tool(() => {
+  with_tool(studio, () => {
     write_file("b.xmp", photo(["Props"], ["Props", "Props"]))
     expect run_command("tree.txt b.xmp --apply").stdout
       == "b.xmp\n  - repeats in dc:subject\n1 sidecar: 1 changed, 0 to review, 0 failed.\n"
@@ -346,7 +347,7 @@ test "dropping a repeat is shown as a change" with scenarios {
 }
 
 test "a bad vocabulary or a missing path stops the run before it changes anything" with scenarios {
-  with_tool(() => {
+  with_tool(studio, () => {
     write_file("bad.txt", "Props\n  was:")
     write_file("empty.txt", "# Nothing yet")
     (arguments, message) = each(
@@ -365,7 +366,7 @@ test "a bad vocabulary or a missing path stops the run before it changes anythin
 
 test "doubts are grouped for review on every run, and the rest of a photo is updated"
     with scenarios {
-  with_tool(() => {
+  with_tool(studio, () => {
     write_file("more/b.xmp", photo(["Release|Print|No"], ["Wrap", "sepia"]))
     write_file("more/c.xmp", photo(["Wrap", "Places|Home"], ["sepia"]))
     write_file("more/d.xmp", photo([], ["Wrap", "Froggy"]))
@@ -398,11 +399,8 @@ test "doubts are grouped for review on every run, and the rest of a photo is upd
 
 const releases = "Products\n\tPrint\n[Permissions]\n\tPrint allowed\n\t\twas: Release|Print|Yes\n"
 
-fn flat_photo(flat: [Str]) -> Text { xmp(bag("dc:subject", flat)) }
-
 test "a bare word that only ends a former path is asked about" with scenarios {
-  with_tool(() => {
-    write_file("tree.txt", releases)
+  with_tool(releases, () => {
     write_file("s/a.xmp", flat_photo(["Release", "Web", "Yes"]))
     expect run_command("tree.txt s") == CommandResult {
       exit_code: 1,
@@ -421,9 +419,8 @@ test "a bare word that only ends a former path is asked about" with scenarios {
 }
 
 test "a bare word that was a parent somewhere else is asked about on every run" with scenarios {
-  with_tool(() => {
+  with_tool(releases, () => {
     flat = ["Release", "Print", "Yes"]
-    write_file("tree.txt", releases)
     write_file("s/a.xmp", flat_photo(flat))
     write_file("s/b.xmp", photo(["Release|Print|Yes"], flat))
     changes = """
@@ -461,8 +458,7 @@ test "a bare word that was a parent somewhere else is asked about on every run" 
 }
 
 test "a path of one word may be a leftover too, and a parent doesn't settle it" with scenarios {
-  with_tool(() => {
-    write_file("tree.txt", releases)
+  with_tool(releases, () => {
     write_file("s/a.xmp", photo(["Yes"], ["Yes"]))
     write_file("s/b.xmp", photo(["print"], ["print"]))
     write_file("s/c.xmp", photo(["Permissions|Yes"], ["Yes"]))
@@ -484,16 +480,13 @@ test "a path of one word may be a leftover too, and a parent doesn't settle it" 
 }
 
 test "a web release doesn't become a print release" with scenarios {
-  with_tool(() => {
-    write_file(
-      "tree.txt",
-      """
-        [Permissions]
-          was: Release|Web
-          Print allowed
-            was: Release|Print|Yes
-        """,
-    )
+  tree = """
+    [Permissions]
+      was: Release|Web
+      Print allowed
+        was: Release|Print|Yes
+    """
+  with_tool(tree, () => {
     web = photo(["Release|Web|Yes"], ["Release", "Web", "Yes"])
     write_file("s/a.xmp", web)
     write_file("s/b.xmp", photo(["Release|Print|Yes"], ["Release", "Print", "Yes"]))
@@ -525,20 +518,17 @@ test "a web release doesn't become a print release" with scenarios {
 
 test "a whole former path moves what's below it, and its last word needs a line of its own"
     with scenarios {
-  with_tool(() => {
-    write_file(
-      "tree.txt",
-      """
-        Props
-          was: Gear
-          Baskets
-            was: Containers|Basket
-            was: Basket
-          Bowls
-            was: Containers|Bowl
-            Oak
-        """,
-    )
+  tree = """
+    Props
+      was: Gear
+      Baskets
+        was: Containers|Basket
+        was: Basket
+      Bowls
+        was: Containers|Bowl
+        Oak
+    """
+  with_tool(tree, () => {
     write_file("s/a.xmp", photo(["Gear|Basket"], ["Gear", "Basket"]))
     write_file("s/b.xmp", photo(["Gear|Bowl"], ["Gear", "Bowl"]))
     write_file("s/c.xmp", photo(["Props|Bowl"], ["Bowl"]))
@@ -576,19 +566,16 @@ test "a whole former path moves what's below it, and its last word needs a line 
 }
 
 test "an old parent is assigned if its old path leads to the same keyword" with scenarios {
-  with_tool(() => {
-    write_file(
-      "tree.txt",
-      """
-        Props
-          Baskets
-        Wardrobe
-          Hats
-            was: Props|Hats
-            Bonnet
-              was: Props|Hats|Cap
-        """,
-    )
+  tree = """
+    Props
+      Baskets
+    Wardrobe
+      Hats
+        was: Props|Hats
+        Bonnet
+          was: Props|Hats|Cap
+    """
+  with_tool(tree, () => {
     write_file("s/a.xmp", flat_photo(["Props"]))
     write_file("s/b.xmp", flat_photo(["Hats"]))
     write_file("s/c.xmp", flat_photo(["Hats", "Cap"]))
@@ -615,8 +602,7 @@ test "an old parent is assigned if its old path leads to the same keyword" with 
 }
 
 test "a former path's first word doesn't lead below the top level" with scenarios {
-  with_tool(() => {
-    write_file("tree.txt", "Sessions\n\tNewborn\nPoses\n\twas: Newborn|Posing\n\tFroggy\n")
+  with_tool("Sessions\n\tNewborn\nPoses\n\twas: Newborn|Posing\n\tFroggy\n", () => {
     write_file("s/a.xmp", flat_photo(["Newborn", "Posing", "Froggy"]))
     write_file("s/b.xmp", photo(["Sessions|Newborn"], ["Sessions", "Newborn"]))
     expect run_command("tree.txt s") == CommandResult {
@@ -638,11 +624,19 @@ test "a former path's first word doesn't lead below the top level" with scenario
   })
 }
 
-test "a leftover that a new path needs isn't asked about, and two fits are as before"
+test "a leftover that a new path needs isn't asked about, and a word that fits two keywords is"
     with scenarios {
-  with_tool(() => {
-    web = "\tWeb allowed\n\t\twas: Release|Web|Yes\n"
-    write_file("tree.txt", releases.replace("Print\n", "Print\n\t\tCanvas\n") + web)
+  tree = """
+    Products
+      Print
+        Canvas
+    [Permissions]
+      Print allowed
+        was: Release|Print|Yes
+      Web allowed
+        was: Release|Web|Yes
+    """
+  with_tool(tree, () => {
     write_file("s/a.xmp", flat_photo(["Print", "Canvas", "Yes"]))
     expect run_command("tree.txt s") == CommandResult {
       exit_code: 1,
@@ -662,8 +656,16 @@ test "a leftover that a new path needs isn't asked about, and two fits are as be
 }
 
 test "a `was:` line with the word alone claims it" with scenarios {
-  with_tool(() => {
-    write_file("tree.txt", releases.replace("Print\n", "Print\n\t\twas: Print\n") + "\t\twas: Yes")
+  tree = """
+    Products
+      Print
+        was: Print
+    [Permissions]
+      Print allowed
+        was: Release|Print|Yes
+        was: Yes
+    """
+  with_tool(tree, () => {
     write_file("s/a.xmp", flat_photo(["Print", "Yes"]))
     expect run_command("tree.txt s") == CommandResult {
       stdout: """
@@ -696,8 +698,7 @@ const consents = """
 
 test "a synonym doesn't bring unknown words along, and a name or a `was:` line does"
     with scenarios {
-  with_tool(() => {
-    write_file("tree.txt", consents)
+  with_tool(consents, () => {
     write_file("s/a.xmp", photo(["Release|Print|No"], ["Release", "Print", "No"]))
     write_file("s/b.xmp", photo(["positions|Tucked"], ["positions", "Tucked"]))
     write_file("s/c.xmp", photo(["positions|Swaddled|Knit"], ["positions", "Swaddled", "Knit"]))
@@ -740,10 +741,9 @@ test "a synonym doesn't bring unknown words along, and a name or a `was:` line d
 }
 
 test "a path that only resembles a permission can be answered" with scenarios {
-  with_tool(() => {
+  with_tool(consents, () => {
     names = each("Release|Print|No", "Release|Yes|Expired").split('|').list()
     path = names.join("|")
-    write_file("tree.txt", consents)
     write_file("answers.txt", "s\n\t{path} -> Permissions|No print\n")
     write_file("s/a.xmp", photo([path], names))
     expect run_command("tree.txt s --answers answers.txt --apply") == CommandResult {
@@ -785,12 +785,8 @@ const shop = """
       was: Release|Print|No
   """
 
-fn with_shop(scene: fn()) {
-  scenarios.run(main, autostart: false, files: [("tree.txt", shop)], scene)
-}
-
 test "an answer holds in its place, for what's listed, and the nearest wins" with scenarios {
-  with_shop(() => {
+  with_tool(shop, () => {
     write_file("s/Smith/a.xmp", flat_photo(["Wrap"]))
     write_file("s/Smith/b.xmp", flat_photo(["Wrap"]))
     write_file("s/Smith/c.xmp", photo(["Newborn|Posing|Wrap"], ["Newborn", "Posing", "Wrap"]))
@@ -837,7 +833,7 @@ test "an answer holds in its place, for what's listed, and the nearest wins" wit
 }
 
 test "answers drop leftovers, and the next run has nothing to do" with scenarios {
-  with_shop(() => {
+  with_tool(shop, () => {
     write_file("s/Lee/a.xmp", flat_photo(["Yes", "Release", "Print", "Baskets"]))
     write_file("s/Lee/b.xmp", photo(["Products|Print"], ["Products", "Print"]))
     write_file("s/Lee/c.xmp", photo(["Permissions|Print allowed"], ["Print allowed", "Yes"]))
@@ -882,7 +878,7 @@ test "answers drop leftovers, and the next run has nothing to do" with scenarios
 }
 
 test "paths are answered as they're listed, after the vocabulary has moved them" with scenarios {
-  with_shop(() => {
+  with_tool(shop, () => {
     write_file("s/a.xmp", photo(["Props|Froggy", "Props|Baskets"], ["Props", "Froggy", "Baskets"]))
     write_file("s/b.xmp", photo(["Newborn", "Newborn|Posing|Taco"], ["Newborn", "Posing", "Taco"]))
     write_file("s/c.xmp", flat_photo(["Newborn|Posing|Froggy", "sepia"]))
@@ -938,7 +934,7 @@ test "paths are answered as they're listed, after the vocabulary has moved them"
 }
 
 test "places are relative to the answers file, and what's kept isn't listed" with scenarios {
-  with_shop(() => {
+  with_tool(shop, () => {
     write_file("s/Kim/a.xmp", flat_photo(["Wrap", "sepia"]))
     write_file("s/Kim/b.xmp", flat_photo(["Wrap", "sepia"]))
     write_file("s/Lee/c.xmp", flat_photo(["sepia"]))
@@ -974,7 +970,7 @@ test "places are relative to the answers file, and what's kept isn't listed" wit
 }
 
 test "answers apply together, and then to what they leave to list" with scenarios {
-  with_shop(() => {
+  with_tool(shop, () => {
     write_file("s/a.xmp", photo(["Props|Froggy"], ["Props", "extras", "Froggy"]))
     write_file("s/b.xmp", photo(["Props|Froggy"], ["Props", "extras", "Froggy"]))
     write_file("s/c.xmp", flat_photo(["Wrap", "cloth"]))
@@ -1045,7 +1041,7 @@ test "an answer reaches just the photos in its place, however that's spelled" (
   named: Folder,
   spelling: Spelling,
 ) with scenarios {
-  with_tool(() => {
+  with_tool(studio, () => {
     write_file("links/.keep", "")
     for folder in Folder.all {
       write_file("{folder.path}/a.xmp", photo([], ["Wrap"]))
@@ -1080,7 +1076,7 @@ test "an answer reaches just the photos in its place, however that's spelled" (
 }
 
 test "a mistake in the answers stops the run before it changes anything" with scenarios {
-  with_shop(() => {
+  with_tool(shop, () => {
     before = flat_photo(["Yes", "Wrap", "Baskets"])
     write_file("s/IMG_0002.xmp", before)
     no_place = "this place isn't an existing folder or .xmp file"
@@ -1105,7 +1101,7 @@ test "a mistake in the answers stops the run before it changes anything" with sc
 }
 
 test "an answers file that can't be read stops the run, and an empty one is fine" with scenarios {
-  with_tool(() => {
+  with_tool(studio, () => {
     write_file("latin.txt", [0xe9])
     (name, message) =
       each(("none.txt", "no such file or folder"), ("latin.txt", "it isn't UTF-8 text"))
@@ -1119,8 +1115,7 @@ test "an answers file that can't be read stops the run, and an empty one is fine
 }
 
 test "a second --answers is refused, and nothing is saved" with scenarios {
-  with_tool(() => {
-    write_file("tree.txt", "Poses\n\twas: Posing\n")
+  with_tool("Poses\n\twas: Posing\n", () => {
     write_file("shoot.txt", "s\n\tsepia -> (keep)\n")
     write_file("all.txt", ".\n\tsepia -> (drop)\n")
     write_file("s/a.xmp", photo(["Posing"], ["Posing", "sepia"]))
@@ -1150,18 +1145,14 @@ test "a second --answers is refused, and nothing is saved" with scenarios {
 }
 
 test "a flag can be repeated" with scenarios {
-  with_tool(() => {
+  with_tool(studio, () => {
     expect run_command("tree.txt shoot --apply --no-synonyms --apply --no-synonyms")
       == CommandResult { stdout: changes_to_a + "1 sidecar: 1 changed, 0 to review, 0 failed.\n" }
   })
 }
 
-fn with_gallery(scene: fn()) {
-  scenarios.run(main, autostart: false, files: [("tree.txt", gallery)], scene)
-}
-
 test "synonyms are cleared with --no-synonyms, and stay without it" with scenarios {
-  with_gallery(() => {
+  with_tool(gallery, () => {
     flat = ["Newborn", "Posing", "Wrap", "Bundled", "cocoon", "sepia"]
     write_file("s/a.xmp", photo(["Newborn|Posing|Wrap"], flat))
     write_file("s/b.xmp", photo(["Poses|Froggy"], ["positions", "Poses", "FROG POSE", "Froggy"]))
@@ -1210,7 +1201,7 @@ test "synonyms are cleared with --no-synonyms, and stay without it" with scenari
 }
 
 test "a bare synonym finds its keyword and goes, or else stays for review" with scenarios {
-  with_gallery(() => {
+  with_tool(gallery, () => {
     write_file("s/a.xmp", flat_photo(["bundled"]))
     write_file("s/b.xmp", flat_photo(["cocoon"]))
     expect run_command("tree.txt s --no-synonyms") == CommandResult {
@@ -1233,7 +1224,7 @@ test "a bare synonym finds its keyword and goes, or else stays for review" with 
 }
 
 test "a heading's synonyms are cleared, and those of a path that's left for review" with scenarios {
-  with_gallery(() => {
+  with_tool(gallery, () => {
     flat = ["Permissions", "rights", "Print allowed"]
     write_file("s/a.xmp", photo(["Permissions|Print allowed"], flat))
     write_file("s/b.xmp", photo(["Props|Froggy"], ["Props", "accessories", "Froggy"]))
@@ -1256,7 +1247,7 @@ test "a heading's synonyms are cleared, and those of a path that's left for revi
 }
 
 test "an answered synonym is cleared, and (keep) holds only one that's listed" with scenarios {
-  with_gallery(() => {
+  with_tool(gallery, () => {
     write_file("answers.txt", "s\n\tcocoon -> (keep)\ns/a.xmp\n\tcocoon -> Props|Wrap\n")
     write_file("s/a.xmp", flat_photo(["cocoon"]))
     write_file("s/b.xmp", flat_photo(["cocoon"]))
@@ -1280,24 +1271,21 @@ test "an answered synonym is cleared, and (keep) holds only one that's listed" w
 }
 
 test "a synonym that's another keyword's name or former name isn't cleared" with scenarios {
-  with_gallery(() => {
-    write_file(
-      "tree.txt",
-      """
-        Poses
-          Swaddled
-            \{wrap}
-            \{sack}
-            \{cocoon}
-            \{bundled}
-            was: Bundled
-        Props
-          Wrap
-            \{cocoon}
-          Pouch
-            was: {each("Sack", "Old|Sack")}
-        """,
-    )
+  tree = """
+    Poses
+      Swaddled
+        \{wrap}
+        \{sack}
+        \{cocoon}
+        \{bundled}
+        was: Bundled
+    Props
+      Wrap
+        \{cocoon}
+      Pouch
+        was: {each("Sack", "Old|Sack")}
+    """
+  with_tool(tree, () => {
     kept = ["Poses", "Swaddled", "wrap", "sack"]
     write_file("s/a.xmp", flat_photo(["Swaddled", "Props", "Wrap"]))
     write_file("s/b.xmp", photo(["Poses|Swaddled"], kept[..] + ["cocoon", "bundled"]))
@@ -1321,16 +1309,8 @@ test "a synonym that's another keyword's name or former name isn't cleared" with
   })
 }
 
-fn weighted_photo(paths: [Str], flat: [Str], weighted: [Str]) -> Text {
-  xmp(
-    bag("dc:subject", flat)
-      + bag("lr:weightedFlatSubject", weighted)
-      + bag("lr:hierarchicalSubject", paths)
-  )
-}
-
 test "both flat lists are saved without synonyms, and a later run leaves them" with scenarios {
-  with_gallery(() => {
+  with_tool(gallery, () => {
     paths = ["Poses|Swaddled", "Props|Baskets"]
     flat = ["Poses", "bundled", "Swaddled", "Props", "Baskets"]
     weighted = ["accessories", "Poses", "Swaddled", "bundled", "Props", "Baskets"]
@@ -1354,13 +1334,13 @@ test "both flat lists are saved without synonyms, and a later run leaves them" w
 }
 
 test "--help gives --no-synonyms" with scenarios {
-  with_gallery(() => {
+  with_tool(gallery, () => {
     expect run_command("--help").stdout.contains("\n  --no-synonyms ")
   })
 }
 
 test "a keyword can't steer the terminal" with scenarios {
-  with_tool(() => {
+  with_tool(studio, () => {
     write_file("b.xmp", photo([], ["\u{1b}[2J"]))
     expect run_command("tree.txt b.xmp").stdout.contains("\"\u{fffd}[2J\" in 1 sidecar")
   })
@@ -1368,7 +1348,7 @@ test "a keyword can't steer the terminal" with scenarios {
 
 test "Lightroom's second flat list is kept in step, and digiKam's list is pointed out"
     with scenarios {
-  with_tool(() => {
+  with_tool(studio, () => {
     tags = "<d:TagsList xmlns:d='http://www.digikam.org/ns/1.0/'/>"
     write_file("b.xmp", xmp(tags + bag("lr:weightedFlatSubject", ["Basket"])))
     expect run_command("tree.txt b.xmp --apply").stdout == """
@@ -1394,11 +1374,11 @@ test "Lightroom's second flat list is kept in step, and digiKam's list is pointe
 }
 
 test "whatever fails, a sidecar is the old one or the new one" with scenarios {
-  with_tool(() => scenarios.check_all_or_nothing("tree.txt shoot --apply"))
+  with_tool(studio, () => scenarios.check_all_or_nothing("tree.txt shoot --apply"))
 }
 
 test "two runs at once act as if one ran after the other" with scenarios {
-  with_tool(() => {
+  with_tool(studio, () => {
     second = each("tree.txt shoot --apply", "tree.txt shoot")
     scenarios.check_concurrent("tree.txt shoot --apply", second, busy: ["has changed"])
   })
@@ -1407,7 +1387,7 @@ test "two runs at once act as if one ran after the other" with scenarios {
 test "settings that a photo editor saves during a run are kept" with scenarios {
   var lost = List<Int>(), pauses = 0
   for operation in 1..=60 {
-    with_tool(() => {
+    with_tool(studio, () => {
       edited = old_photo().replace("+0.35", "+1.50")
       (_, paused) = sim.pause_at_file_operation(
         operation,

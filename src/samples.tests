@@ -78,6 +78,24 @@ pub fn photo(paths: [Str], flat: [Str]) -> Text {
   xmp(bag("dc:subject", flat) + bag("lr:hierarchicalSubject", paths))
 }
 
+// A photo with no list of paths.
+pub fn flat_photo(flat: [Str]) -> Text { xmp(bag("dc:subject", flat)) }
+
+// A photo that has Lightroom's second flat list too.
+pub fn weighted_photo(paths: [Str], flat: [Str], weighted: [Str]) -> Text {
+  xmp(
+    bag("dc:subject", flat)
+      + bag("lr:weightedFlatSubject", weighted)
+      + bag("lr:hierarchicalSubject", paths)
+  )
+}
+
+// A photo whose paths are given as lists of names.
+pub fn photo_of_paths(paths: [List<Text>], flat: [Text]) -> Text {
+  texts = paths.map(path => path.join("|"))
+  photo(texts.map(path => path[..]), flat.map(word => word[..]))
+}
+
 // With so few names, generated trees and photos are full of clashes.
 pub type Name = a | b | c | d | e
 pub type Names = List<Name> where 1 <= it.size <= 3

@@ -1,5 +1,7 @@
 import ./layout
-import ./samples { Line, Name, Names, bag, gallery, joined, photo, studio, tree_text, xmp }
+import ./samples {
+  Line, Name, Names, bag, gallery, joined, photo, photo_of_paths, studio, tree_text, xmp,
+}
 
 // One keyword of a generated reorganization. A parent is an earlier keyword, or the top level.
 type Node {
@@ -63,23 +65,18 @@ fn Tree.photo_synonyms(self, is_new: Bool) -> List<Text> {
     .map(id => "Also {id}")
 }
 
-fn photo_with(paths: [List<Text>], flat: [Text]) -> Text {
-  joined = paths.map(path => path.join("|"))
-  photo(joined.map(path => path[..]), flat.map(word => word[..]))
-}
-
 test "a photo ends up as if it had been tagged in the new tree" (tree: Tree) {
   (old_paths, new_paths) = (tree.photo_paths(false), tree.photo_paths(true))
   old_words = Set.of(old_paths.flat_map(path => copy path) + tree.photo_synonyms(false))
   new_words = Set.of(new_paths.flat_map(path => copy path))
-  before = photo_with(old_paths, old_words.keys() + ["sepia"])
+  before = photo_of_paths(old_paths, old_words.keys() + ["sepia"])
   update = Update(vocabulary.parse(tree.outline(none, "")), before)
 
   new_synonyms = tree.photo_synonyms(true)
   kept = old_words.keys().filter(word => new_words.has(word) or new_synonyms.has(word))
   added = new_words.keys().filter(word => not old_words.has(word))
   expect (update.contents else copy before.bytes)
-    == photo_with(new_paths, kept + ["sepia"] + added).bytes
+    == photo_of_paths(new_paths, kept + ["sepia"] + added).bytes
   expect update.questions.is_empty()
 }
 
