@@ -189,21 +189,6 @@ fn run_with_rename(command: Str, operation: Int, from: Str, to: Str) -> CommandR
   if paused is none { none } else { result }
 }
 
-test "a folder that's renamed at any point in a run is done or reported" with scenarios {
-  with_tool(studio, () => {
-    write_file("shoot/153/b.xmp", old_photo())
-    operation = each(1..=60)
-    result = run_with_rename("tree.txt shoot", operation, "shoot/153", "shoot/153 done") else return
-    expect operation < 60  // So no operation was left out.
-    if result.exit_code == 0 {
-      expect result.stdout.contains("\n2 sidecars: 2 would change, 0 to review, 0 failed.\n")
-    } else {
-      expect result.exit_code == 3 and result.stdout.contains(" 1 failed.\n")
-      expect result.stderr == "keyword-tree: shoot/153: no such file or folder\n"
-    }
-  })
-}
-
 const library: List<Text> = [
   "lib/a/1.xmp", "lib/b/2.xmp", "lib/b/3.xmp", "lib/b/day/4.xmp", "lib/b/night/5.xmp",
   "lib/c/6.xmp",
@@ -211,6 +196,7 @@ const library: List<Text> = [
 
 // Moves something at each point of a run in turn, and returns how often a save undid the move.
 fn check_move(command: Str, from: Str, to: Str) -> Int {
+  is_saving = command.contains("--apply")
   var operation = 0, is_over = false, undone = 0
   while not is_over {
     operation += 1
@@ -230,14 +216,19 @@ fn check_move(command: Str, from: Str, to: Str) -> Int {
         if name.starts_with(from) and result.exit_code == 3 { continue }
         now = name.replace(from, to)
         expect result.stdout.lines().any(line => line == name or line == now)
-        expect read_file(now) == if command.contains("--apply") { new_photo() } else { old_photo() }
+        expect read_file(now) == if is_saving { new_photo() } else { old_photo() }
       }
 
       if result.exit_code == 3 {
         expect result.stderr.starts_with("keyword-tree: {from}: ")
         expect result.stderr.lines().size == 1 and result.stdout.contains(" 1 failed.\n")
+        if not is_saving {
+          expect result.stderr.ends_with("{from}: no such file or folder\n")
+        }
       } else {
         expect result.exit_code == 0 and result.stderr == ""
+        verb = if is_saving { "changed" } else { "would change" }
+        expect result.stdout.contains("\n6 sidecars: 6 {verb}, 0 to review, 0 failed.\n")
       }
     })
   }
@@ -247,8 +238,14 @@ fn check_move(command: Str, from: Str, to: Str) -> Int {
 
 test "wherever and whenever a folder is moved, it's done or is one failure" with scenarios {
   set_time_limit(120s)
-  to = each("lib/b done", "lib/a/b", "lib/c/b")
-  expect check_move(each("tree.txt lib", "tree.txt lib --apply"), "lib/b", to) == 0
+  (from, to) = each(
+    ("lib/b", "lib/b done"),
+    ("lib/b", "lib/a/b"),
+    ("lib/b", "lib/c/b"),
+    ("lib/c", "lib/c done"),
+  )
+
+  expect check_move(each("tree.txt lib", "tree.txt lib --apply"), from, to) == 0
 }
 
 test "a folder that's moved from one named folder to another is done or is one failure"
