@@ -1,18 +1,18 @@
-// These tests run the real main on a simulated machine.
-import file_details
+// These tests run the real main on a simulated machine. Those of its larger topics are in runs/.
 import sim
 import system { FakeDisk }
 import server/scenarios { CommandResult, read_file, run_command, write_file }
+import ./runs/links { Folder, is_searched, make_link }
 import ./samples { bag, flat_photo, gallery, photo, studio, weighted_photo, xmp }
 import ./sidecar
 import ./words
 
-fn old_photo() -> Text { photo(["Stuff|Wrap"], ["Stuff", "Wrap"]) }
+pub fn old_photo() -> Text { photo(["Stuff|Wrap"], ["Stuff", "Wrap"]) }
 
-fn new_photo() -> Text { photo(["Props|Wrap"], ["Wrap", "Props"]) }
+pub fn new_photo() -> Text { photo(["Props|Wrap"], ["Wrap", "Props"]) }
 
 // Runs the scene on a machine that has this vocabulary in tree.txt, and an old photo in shoot/.
-fn with_tool(tree: Str, scene: fn()) {
+pub fn with_tool(tree: Str, scene: fn()) {
   scenarios.run(
     main,
     autostart: false,
@@ -21,7 +21,7 @@ fn with_tool(tree: Str, scene: fn()) {
   )
 }
 
-const changes_to_a = """
+pub const changes_to_a = """
   shoot/a.xmp
     - path Stuff|Wrap
     + path Props|Wrap
@@ -65,202 +65,6 @@ test "folders are searched for sidecars that aren't hidden" with scenarios {
     expect read_file("shoot/day 2/b.CR3.XMP") == new_photo()
     for name in others { expect read_file(name) == old_photo() }
   })
-}
-
-fn make_link(at: Str, target: Str) {
-  scenarios.main_host().edit_disk(disk => {
-    with Fs, Disk, FileInfo, FileControl = edit disk {
-      file_details.make_symlink(system.any_path(target), system.any_path(at))
-    }
-  })
-}
-
-test "a link to a folder, or to nowhere, is one failure, and the rest are done" with scenarios {
-  with_tool(studio, () => {
-    for name in ["archive/b.xmp", "archive/c.xmp", "shoot/.trash/d.xmp"] {
-      write_file(name, old_photo())
-    }
-
-    name = each("shoot/old", "shoot/old.cr3", "shoot/old.xmp")
-    make_link(name, each("../archive", "/here/archive", "..", ".trash", "/unplugged", "a.xmp/b"))
-    expect run_command("tree.txt shoot --apply") == CommandResult {
-      exit_code: 3,
-      stdout: changes_to_a + "2 sidecars: 1 changed, 0 to review, 1 failed.\n",
-      stderr: "keyword-tree: {name}: it's a symbolic link, which isn't followed\n",
-    }
-
-    expect read_file("archive/b.xmp") == old_photo()
-  })
-}
-
-test "a link is no failure if its folder is searched anyway" with scenarios {
-  with_tool(studio, () => {
-    write_file("archive/2026/b.xmp", old_photo())
-    make_link("shoot/old", "../archive/2026")
-    make_link("shoot/self.xmp", ".")
-    paths = each("shoot shoot/old", "shoot/old shoot", "shoot archive", ".")
-
-    // Unlike the built program, the simulated one can't save through a named link that's inside
-    // another operand. test/files.sh does that.
-    result = run_command("tree.txt {paths}")
-    expect result.exit_code == 0 and result.stderr == ""
-    expect result.stdout.contains("\n2 sidecars: 2 would change, 0 to review, 0 failed.\n")
-  })
-}
-
-test "hidden links, and links to other files, are passed over" with scenarios {
-  with_tool(studio, () => {
-    write_file("raws/a.cr3", "raw")
-    make_link("shoot/a.cr3", "../raws/a.cr3")
-    make_link("shoot/.raws", "../raws")
-    make_link("shoot/.gone", "/unplugged")
-    expect run_command("tree.txt shoot --apply")
-      == CommandResult { stdout: changes_to_a + "1 sidecar: 1 changed, 0 to review, 0 failed.\n" }
-  })
-}
-
-table Folder | path: Str {
-  top        | "lib"
-  shoot      | "lib/a"
-  day        | "lib/a/1"
-  trash      | "lib/a/.trash"
-  in_trash   | "lib/a/.trash/1"
-  namesake   | "lib/ab"
-  drive      | "drive"
-}
-
-type Target = folder(Folder) | raw | nowhere | itself
-type Link { place: Folder, target: Target, is_hidden: Bool }
-type Links = List<Link> where it.size <= 6
-type Folders = List<Folder> where 1 <= it.size <= 3
-
-fn is_searched(folder: Folder, named: [Folder]) -> Bool {
-  named.any(
-    top => "{folder.path}/".strip_prefix("{top.path}/") is some(below) and not below.has('.')
-  )
-}
-
-test "each folder that a run comes across is either done or reported" (links: Links, named: Folders)
-    with scenarios {
-  with_tool(studio, () => {
-    write_file("a.cr3", "raw")
-    for folder in Folder.all { write_file("{folder.path}/a.xmp", old_photo()) }
-    var missed = List<Text>()
-    for at, link in links {
-      name = "{link.place.path}/{if link.is_hidden { "." } else { "" }}link{at}"
-      (target, needs_report) = match link.target {
-        :folder(folder) => ("/here/{folder.path}", not is_searched(folder, named))
-        :raw => ("/here/a.cr3", false)
-        :nowhere => ("/unplugged", true)
-        :itself => ("/here/{name}", true)
-      }
-
-      make_link(name, target)
-      if needs_report and not link.is_hidden and is_searched(link.place, named) {
-        missed.push("keyword-tree: {name}: it's a symbolic link, which isn't followed")
-      }
-    }
-
-    result = run_command("tree.txt {named.map(folder => folder.path).join(" ")} --apply")
-    expect result.exit_code == if missed.is_empty() { 0 } else { 3 }
-    expect result.stderr.lines().sorted().join("\n") == missed.sorted().join("\n")
-    expect result.stdout.ends_with(" {missed.size} failed.\n")
-    for folder in Folder.all {
-      expect read_file("{folder.path}/a.xmp")
-        == if is_searched(folder, named) { new_photo() } else { old_photo() }
-    }
-  })
-}
-
-// Runs the command, and renames something just before one of its file operations. Returns none if
-// the run doesn't have that many.
-fn run_with_rename(command: Str, operation: Int, from: Str, to: Str) -> CommandResult? {
-  (result, paused) = sim.pause_at_file_operation(
-    operation,
-    1m,
-    () => run_command(command),
-    _ => scenarios.main_host().edit_disk(disk => {
-      with Fs, Disk, FileInfo, FileControl = edit disk {
-        expect Fs.rename(:path(system.any_path(from)), :path(system.any_path(to))) is :done
-      }
-    }),
-  )
-
-  if paused is none { none } else { result }
-}
-
-const library: List<Text> = [
-  "lib/a/1.xmp", "lib/b/2.xmp", "lib/b/3.xmp", "lib/b/day/4.xmp", "lib/b/night/5.xmp",
-  "lib/c/6.xmp",
-]
-
-// Moves something at each point of a run in turn, and returns how often a save undid the move.
-fn check_move(command: Str, from: Str, to: Str) -> Int {
-  is_saving = command.contains("--apply")
-  var operation = 0, is_over = false, undone = 0
-  while not is_over {
-    operation += 1
-    with_tool(studio, () => {
-      for name in library { write_file(name, old_photo()) }
-      result = run_with_rename(command, operation, from, to) else {
-        is_over = true
-        return
-      }
-
-      if read_file(from) is not none {
-        undone += 1
-        return
-      }
-
-      for name in library {
-        if name.starts_with(from) and result.exit_code == 3 { continue }
-        now = name.replace(from, to)
-        expect result.stdout.lines().any(line => line == name or line == now)
-        expect read_file(now) == if is_saving { new_photo() } else { old_photo() }
-      }
-
-      if result.exit_code == 3 {
-        expect result.stderr.starts_with("keyword-tree: {from}: ")
-        expect result.stderr.lines().size == 1 and result.stdout.contains(" 1 failed.\n")
-        if not is_saving {
-          expect result.stderr.ends_with("{from}: no such file or folder\n")
-        }
-      } else {
-        expect result.exit_code == 0 and result.stderr == ""
-        verb = if is_saving { "changed" } else { "would change" }
-        expect result.stdout.contains("\n6 sidecars: 6 {verb}, 0 to review, 0 failed.\n")
-      }
-    })
-  }
-
-  undone
-}
-
-test "wherever and whenever a folder is moved, it's done or is one failure" with scenarios {
-  set_time_limit(120s)
-  (from, to) = each(
-    ("lib/b", "lib/b done"),
-    ("lib/b", "lib/a/b"),
-    ("lib/b", "lib/c/b"),
-    ("lib/c", "lib/c done"),
-  )
-
-  expect check_move(each("tree.txt lib", "tree.txt lib --apply"), from, to) == 0
-}
-
-test "a folder that's moved from one named folder to another is done or is one failure"
-    with scenarios {
-  to = each("lib/a/day", "lib/c/day")
-  expect check_move("tree.txt lib/a lib/b lib/c", "lib/b/day", to) == 0
-}
-
-test "a moved sidecar is done or is one failure, unless it was just being replaced" with scenarios {
-  set_time_limit(120s)
-  to = each("lib/b/2 done.xmp", "lib/a/2.xmp", "lib/c/2.xmp")
-  expect check_move("tree.txt lib", "lib/b/2.xmp", to) == 0
-
-  // A save renames four operations after it last sees that the old file is there.
-  expect check_move("tree.txt lib --apply", "lib/b/2.xmp", to) == 4
 }
 
 test "a name that's gone for good just after it's listed is a failure"
