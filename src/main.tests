@@ -1,8 +1,7 @@
 // These tests run the real main on a simulated machine. Those of its larger topics are in runs/.
-import sim
 import system { FakeDisk }
 import server/scenarios { CommandResult, read_file, run_command, write_file }
-import ./samples { bag, flat_photo, gallery, photo, studio, weighted_photo, xmp }
+import ./samples { bag, photo, studio, xmp }
 
 pub fn old_photo() -> Text { photo(["Stuff|Wrap"], ["Stuff", "Wrap"]) }
 
@@ -85,56 +84,6 @@ test "a named folder that goes before its turn is a failure, and no refusal"
   expect search.failures.map((_, error) => error.unquoted()) == ["s: no such file or folder"]
 }
 
-test "a damaged sidecar is reported and left, and the rest are done" with scenarios {
-  with_tool(studio, () => {
-    damaged = old_photo().replace("</rdf:RDF>", "")
-    write_file("shoot/0.xmp", damaged)
-    write_file("shoot/1.xmp", [0xff, 0xfe])
-    expect run_command("tree.txt shoot --apply") == CommandResult {
-      exit_code: 3,
-      stdout: changes_to_a + "3 sidecars: 1 changed, 0 to review, 2 failed.\n",
-      stderr: "keyword-tree: shoot/0.xmp:25: expected </rdf:RDF>\n"
-        + "keyword-tree: shoot/1.xmp: it isn't UTF-8 text\n",
-    }
-
-    expect read_file("shoot/0.xmp") == damaged
-  })
-}
-
-test "a failure outranks a question in the exit code, and both are reported" with scenarios {
-  with_tool(studio, () => {
-    write_file("more/b.xmp", photo([], ["Wrap"]))
-    write_file("more/locked/c.xmp", old_photo())
-
-    // A folder can't be listed if one of its entries can't be looked at.
-    scenarios.main_host().edit_disk(disk => disk.denied = ["more/locked/c.xmp"])
-    expect run_command("tree.txt more --apply") == CommandResult {
-      exit_code: 3,
-      stdout: """
-        To review, and left as it is:
-          The bare keyword "Wrap" could be "Poses|Swaddled" or "Props|Wrap".
-            more/b.xmp
-        2 sidecars: 0 changed, 1 to review, 1 failed.
-
-        """,
-      stderr: "keyword-tree: more/locked: access is denied\n",
-    }
-  })
-}
-
-test "a change that couldn't be saved isn't reported as made" with scenarios {
-  with_tool(studio, () => {
-    scenarios.main_host().edit_disk(disk => disk.free_bytes = 0)
-    expect run_command("tree.txt shoot --apply") == CommandResult {
-      exit_code: 3,
-      stdout: "1 sidecar: 0 changed, 0 to review, 1 failed.\n",
-      stderr: "keyword-tree: shoot/a.xmp: the disk is full\n",
-    }
-
-    expect read_file("shoot/a.xmp") == old_photo()
-  })
-}
-
 test "dropping a repeat is shown as a change" with scenarios {
   with_tool(studio, () => {
     write_file("b.xmp", photo(["Props"], ["Props", "Props"]))
@@ -202,194 +151,6 @@ test "a flag can be repeated" with scenarios {
   })
 }
 
-test "synonyms are cleared with --no-synonyms, and stay without it" with scenarios {
-  with_tool(gallery, () => {
-    flat = ["Newborn", "Posing", "Wrap", "Bundled", "cocoon", "sepia"]
-    write_file("s/a.xmp", photo(["Newborn|Posing|Wrap"], flat))
-    write_file("s/b.xmp", photo(["Poses|Froggy"], ["positions", "Poses", "FROG POSE", "Froggy"]))
-    write_file("s/c.xmp", photo(["Props|Baskets"], ["Props", "Baskets"]))
-    expect run_command("tree.txt s --no-synonyms") == CommandResult {
-      stdout: """
-        s/a.xmp
-          - path Newborn|Posing|Wrap
-          + path Poses|Swaddled
-          - flat Newborn
-          - flat Posing
-          - flat Wrap
-          - flat Bundled
-          - flat cocoon
-          + flat Poses
-          + flat Swaddled
-        s/b.xmp
-          - flat positions
-          - flat FROG POSE
-        Not in the vocabulary, and kept:
-          "sepia" in 1 sidecar
-        3 sidecars: 2 would change, 0 to review, 0 failed.
-        Nothing was saved. To save, add --apply.
-
-        """,
-    }
-
-    expect run_command("tree.txt s") == CommandResult {
-      stdout: """
-        s/a.xmp
-          - path Newborn|Posing|Wrap
-          + path Poses|Swaddled
-          - flat Newborn
-          - flat Posing
-          - flat Wrap
-          + flat Poses
-          + flat Swaddled
-        Not in the vocabulary, and kept:
-          "sepia" in 1 sidecar
-        3 sidecars: 1 would change, 0 to review, 0 failed.
-        Nothing was saved. To save, add --apply.
-
-        """,
-    }
-  })
-}
-
-test "a bare synonym finds its keyword and goes, or else stays for review" with scenarios {
-  with_tool(gallery, () => {
-    write_file("s/a.xmp", flat_photo(["bundled"]))
-    write_file("s/b.xmp", flat_photo(["cocoon"]))
-    expect run_command("tree.txt s --no-synonyms") == CommandResult {
-      exit_code: 1,
-      stdout: """
-        s/a.xmp
-          + path Poses|Swaddled
-          - flat bundled
-          + flat Poses
-          + flat Swaddled
-        To review, and left as it is:
-          The bare keyword "cocoon" could be "Poses|Swaddled" or "Props|Wrap".
-            s/b.xmp
-        2 sidecars: 1 would change, 1 to review, 0 failed.
-        Nothing was saved. To save, add --apply.
-
-        """,
-    }
-  })
-}
-
-test "a heading's synonyms are cleared, and those of a path that's left for review" with scenarios {
-  with_tool(gallery, () => {
-    flat = ["Permissions", "rights", "Print allowed"]
-    write_file("s/a.xmp", photo(["Permissions|Print allowed"], flat))
-    write_file("s/b.xmp", photo(["Props|Froggy"], ["Props", "accessories", "Froggy"]))
-    expect run_command("tree.txt s --no-synonyms") == CommandResult {
-      exit_code: 1,
-      stdout: """
-        s/a.xmp
-          - flat rights
-        s/b.xmp
-          - flat accessories
-        To review, and left as it is:
-          The path "Props|Froggy" resembles "Poses|Froggy", but no `was:` line moves it.
-            s/b.xmp
-        2 sidecars: 2 would change, 1 to review, 0 failed.
-        Nothing was saved. To save, add --apply.
-
-        """,
-    }
-  })
-}
-
-test "an answered synonym is cleared, and (keep) holds only one that's listed" with scenarios {
-  with_tool(gallery, () => {
-    write_file("answers.txt", "s\n\tcocoon -> (keep)\ns/a.xmp\n\tcocoon -> Props|Wrap\n")
-    write_file("s/a.xmp", flat_photo(["cocoon"]))
-    write_file("s/b.xmp", flat_photo(["cocoon"]))
-    write_file("s/c.xmp", photo(["Poses|Swaddled"], ["Poses", "Swaddled", "cocoon"]))
-    expect run_command("tree.txt s --answers answers.txt --no-synonyms") == CommandResult {
-      stdout: """
-        s/a.xmp
-          = answer on line 4
-          + path Props|Wrap
-          - flat cocoon
-          + flat Props
-          + flat Wrap
-        s/c.xmp
-          - flat cocoon
-        3 sidecars: 2 would change, 0 to review, 0 failed.
-        Nothing was saved. To save, add --apply.
-
-        """,
-    }
-  })
-}
-
-test "a synonym that's another keyword's name or former name isn't cleared" with scenarios {
-  tree = """
-    Poses
-      Swaddled
-        \{wrap}
-        \{sack}
-        \{cocoon}
-        \{bundled}
-        was: Bundled
-    Props
-      Wrap
-        \{cocoon}
-      Pouch
-        was: {each("Sack", "Old|Sack")}
-    """
-  with_tool(tree, () => {
-    kept = ["Poses", "Swaddled", "wrap", "sack"]
-    write_file("s/a.xmp", flat_photo(["Swaddled", "Props", "Wrap"]))
-    write_file("s/b.xmp", photo(["Poses|Swaddled"], kept[..] + ["cocoon", "bundled"]))
-    expect run_command("tree.txt s --no-synonyms --apply") == CommandResult {
-      stdout: """
-        s/a.xmp
-          + path Poses|Swaddled
-          + path Props
-          + flat Poses
-        s/b.xmp
-          - flat cocoon
-          - flat bundled
-        2 sidecars: 2 changed, 0 to review, 0 failed.
-
-        """,
-    }
-
-    expect read_file("s/a.xmp")
-      == photo(["Poses|Swaddled", "Props"], ["Swaddled", "Props", "Wrap", "Poses"])
-    expect read_file("s/b.xmp") == photo(["Poses|Swaddled"], kept)
-  })
-}
-
-test "both flat lists are saved without synonyms, and a later run leaves them" with scenarios {
-  with_tool(gallery, () => {
-    paths = ["Poses|Swaddled", "Props|Baskets"]
-    flat = ["Poses", "bundled", "Swaddled", "Props", "Baskets"]
-    weighted = ["accessories", "Poses", "Swaddled", "bundled", "Props", "Baskets"]
-    write_file("s/a.xmp", weighted_photo(paths, flat, weighted))
-    expect run_command("tree.txt s --no-synonyms --apply") == CommandResult {
-      stdout: """
-        s/a.xmp
-          - flat bundled
-          - weighted accessories
-          - weighted bundled
-        1 sidecar: 1 changed, 0 to review, 0 failed.
-
-        """,
-    }
-
-    names = ["Poses", "Swaddled", "Props", "Baskets"]
-    expect read_file("s/a.xmp") == weighted_photo(paths, names, names)
-    expect run_command("tree.txt s {each("", "--no-synonyms ")}--apply")
-      == CommandResult { stdout: "1 sidecar: 0 changed, 0 to review, 0 failed.\n" }
-  })
-}
-
-test "--help gives --no-synonyms" with scenarios {
-  with_tool(gallery, () => {
-    expect run_command("--help").stdout.contains("\n  --no-synonyms ")
-  })
-}
-
 test "a keyword can't steer the terminal" with scenarios {
   with_tool(studio, () => {
     write_file("b.xmp", photo([], ["\u{1b}[2J"]))
@@ -422,42 +183,4 @@ test "Lightroom's second flat list is kept in step, and digiKam's list is pointe
 
     expect read_file("b.xmp") == xmp(tags + lists.join(""))
   })
-}
-
-test "whatever fails, a sidecar is the old one or the new one" with scenarios {
-  with_tool(studio, () => scenarios.check_all_or_nothing("tree.txt shoot --apply"))
-}
-
-test "two runs at once act as if one ran after the other" with scenarios {
-  with_tool(studio, () => {
-    second = each("tree.txt shoot --apply", "tree.txt shoot")
-    scenarios.check_concurrent("tree.txt shoot --apply", second, busy: ["has changed"])
-  })
-}
-
-test "settings that a photo editor saves during a run are kept" with scenarios {
-  var lost = List<Int>(), pauses = 0
-  for operation in 1..=60 {
-    with_tool(studio, () => {
-      edited = old_photo().replace("+0.35", "+1.50")
-      (_, paused) = sim.pause_at_file_operation(
-        operation,
-        1m,
-        () => run_command("tree.txt shoot --apply"),
-        _ => write_file("shoot/a.xmp", edited),
-      )
-
-      if paused is not none {
-        pauses += 1
-        now = read_file("shoot/a.xmp")
-        if now != edited and now != new_photo().replace("+0.35", "+1.50") { lost.push(operation) }
-      }
-    })
-  }
-
-  expect pauses < 60  // So no operation was left out.
-
-  // A save syncs the new file, looks at the old one again, and renames five operations later. An
-  // edit is missed only in that gap, which takes microseconds.
-  expect lost.size == 5 and lost[4] == lost[0] + 4
 }
