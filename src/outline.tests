@@ -82,3 +82,7 @@ test "a generated outline reads back as its keywords" (nodes: List<Node>) {
 
   expect parse(text) == expected
 }
+
+test "a second byte-order mark isn't part of the first keyword" {
+  expect paths_in("\u{feff}\u{feff}Props") == ["Props"]
+}

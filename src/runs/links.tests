@@ -109,3 +109,18 @@ test "each folder that a run comes across is either done or reported" (links: Li
     }
   })
 }
+
+test "links and other failures are reported in the order that they were found" with scenarios {
+  with_tool(studio, () => {
+    write_file("more/locked/b.xmp", old_photo())
+    make_link("shoot/drive", "/unplugged")
+    make_link("more/drive", "/unplugged")
+    scenarios.main_host().edit_disk(disk => disk.denied = ["more/locked/b.xmp"])
+    expect run_command("tree.txt shoot more").stderr == """
+      keyword-tree: shoot/drive: it's a symbolic link, which isn't followed
+      keyword-tree: more/locked: access is denied
+      keyword-tree: more/drive: it's a symbolic link, which isn't followed
+
+      """
+  })
+}
