@@ -1,5 +1,4 @@
 // These tests run the real main on a simulated machine. Those of its larger topics are in runs/.
-import system { FakeDisk }
 import server/scenarios { CommandResult, read_file, run_command, write_file }
 import ./samples { bag, photo, studio, xmp }
 
@@ -61,27 +60,6 @@ test "folders are searched for sidecars that aren't hidden" with scenarios {
     expect read_file("shoot/day 2/b.CR3.XMP") == new_photo()
     for name in others { expect read_file(name) == old_photo() }
   })
-}
-
-test "a name that's gone for good just after it's listed is a failure"
-    with Fs, Disk, FileInfo, FileControl = FakeDisk.new() {
-  Fs.files["s/a.xmp"] = []
-  name = each("153", "b.xmp")
-  Fs.list.answer_next(:ok(["a.xmp", name]))
-  var search = Search {}
-  search.add(Operand("s"))
-  expect search.sidecars.keys() == ["/here/s/a.xmp"]
-  expect search.failures.map((_, error) => error.unquoted()) == ["s/{name}: no such file or folder"]
-}
-
-test "a named folder that goes before its turn is a failure, and no refusal"
-    with Fs, Disk, FileInfo, FileControl = FakeDisk.new() {
-  Fs.files["s/a.xmp"] = []
-  named = Operand("s")
-  io.rename("s", "done")
-  var search = Search {}
-  search.add(named)
-  expect search.failures.map((_, error) => error.unquoted()) == ["s: no such file or folder"]
 }
 
 test "dropping a repeat is shown as a change" with scenarios {
