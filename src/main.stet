@@ -7,7 +7,7 @@ import system
 import ./answers { Answers, Place }
 import ./outline
 import ./report { Report }
-import ./search { Operand, Search, find_sidecars, is_xmp }
+import ./search { Found, Operand, find_sidecars, is_xmp }
 import ./update { Update }
 import ./vocabulary { Vocabulary }
 
@@ -143,8 +143,8 @@ fn run(options: Options) -> u8 {
   summary.exit_code()
 }
 
-fn report_failure(edit summary: Report, search: Search, real: Str, message: Str) {
-  (cause, reason) = search.cause_of(real, message)
+fn report_failure(edit summary: Report, found: Found, real: Str, message: Str) {
+  (cause, reason) = found.cause_of(real, message)
   if summary.add_failure(cause) { complain(reason) }
 }
 

@@ -5,10 +5,9 @@ test "a name that's gone for good just after it's listed is a failure"
   Fs.files["s/a.xmp"] = []
   name = each("153", "b.xmp")
   Fs.list.answer_next(:ok(["a.xmp", name]))
-  var search = Search {}
-  search.add(Operand("s"))
-  expect search.sidecars.keys() == ["/here/s/a.xmp"]
-  expect search.failures.map((_, error) => error.unquoted()) == ["s/{name}: no such file or folder"]
+  found = find_sidecars([Operand("s")])
+  expect found.sidecars.keys() == ["/here/s/a.xmp"]
+  expect found.failures.map((_, error) => error.unquoted()) == ["s/{name}: no such file or folder"]
 }
 
 test "a named folder that goes before its turn is a failure, and no refusal"
@@ -16,7 +15,6 @@ test "a named folder that goes before its turn is a failure, and no refusal"
   Fs.files["s/a.xmp"] = []
   named = Operand("s")
   io.rename("s", "done")
-  var search = Search {}
-  search.add(named)
-  expect search.failures.map((_, error) => error.unquoted()) == ["s: no such file or folder"]
+  found = find_sidecars([named])
+  expect found.failures.map((_, error) => error.unquoted()) == ["s: no such file or folder"]
 }
