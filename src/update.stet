@@ -35,13 +35,10 @@ pub fn Update.new(
     succeeds and identical(result.before, file.keywords())
   }
 
-  spec decided = decide(vocabulary, result.before, answers, place, no_synonyms)
+  spec decided = Rules { vocabulary, answers, place, no_synonyms }.decide(result.before)
 
   // The new lists are the outcome's, and they're what the new contents read back as.
-  claim if succeeds {
-    identical(result.after, decided.lists_to_save(vocabulary, no_synonyms))
-  }
-
+  claim if succeeds { identical(result.after, decided.after) }
   claim if succeeds { (result.contents is none) == (result.after == result.before) }
   claim if succeeds and result.contents is some(bytes) { reads_back(bytes, result.after) }
 
@@ -56,8 +53,8 @@ pub fn Update.new(
 
   file = sidecar.parse(text)
   before = file.keywords()
-  outcome = decide(vocabulary, before, answers, place, no_synonyms)
-  after = outcome.lists_to_save(vocabulary, no_synonyms)
+  outcome = Rules { vocabulary, answers, place, no_synonyms }.decide(before)
+  after = take outcome.after
   contents = if after == before { none } else { file.rewritten(after) }
   if contents is some(bytes) and not reads_back(bytes, after) {
     panic("a rewritten sidecar has the planned keywords")
@@ -76,122 +73,90 @@ pub fn Update.new(
   }
 }
 
+// All that decides one sidecar's keywords, apart from the lists that it has.
+type Rules {
+  vocabulary: read Vocabulary,
+  answers: read Answers,
+  place: read Place,
+  no_synonyms: Bool,
+}
+
 // `plan` is the latest, and `after` is what it makes of the lists.
 type Outcome { plan: Plan, after: Keywords, answer_lines: Set<Int> = Set() }
 
-fn Outcome.lists_to_save(self, vocabulary: Vocabulary, no_synonyms: Bool) -> Keywords {
-  claim if not no_synonyms { identical(result, @after) }
-
-  // The option takes just the spare synonyms from each flat list, and the rest keep their order.
-  claim every property: Property { result.has(property) == @after.has(property) }
-  claim result.get(:paths) == @after.get(:paths)
-  claim every property, items in @after {
-    if no_synonyms and property is not :paths {
-      result.get(property)
-        == items.filter(item => not @plan.spare_synonyms(vocabulary).has(Word(item).key))
-    }
-  }
-
-  if no_synonyms { without_flat_words(@after, @plan.spare_synonyms(vocabulary)) } else { @after }
-}
-
 // Answers see only the lists that a run without them would save, so it's all the same whether an
 // earlier run saved those.
-fn decide(
-  vocabulary: Vocabulary,
-  lists: Keywords,
-  answers: Answers,
-  place: Place,
-  no_synonyms: Bool,
-) -> Outcome {
-  spec first = planned(vocabulary, lists)
-
+fn Rules.decide(self, lists: Keywords) -> Outcome {
   // Unless an answer here is for something that's listed, the vocabulary's update is all there is.
-  claim if has_no_change(first.plan, answers, place) { identical(result, first) }
-  claim identical(
-    result,
-    with_answers(
-      vocabulary,
-      answers,
-      place,
-      first.lists_to_save(vocabulary, no_synonyms),
-      Set(),
-      first,
-    ),
-  )
+  claim if has_no_change(@planned(lists).plan, @answers, @place) {
+    identical(result, @planned(lists))
+  }
+
+  claim identical(result, @with_answers(@planned(lists).after, Set(), @planned(lists)))
 
   // In the end the lists and the questions are one plan's, and no answer is left to apply.
-  claim is_planned(vocabulary, result) and has_no_change(result.plan, answers, place)
+  claim @is_planned(result) and has_no_change(result.plan, @answers, @place)
 
-  plain = planned(vocabulary, lists)
-  updated = plain.lists_to_save(vocabulary, no_synonyms)
-  with_answers(vocabulary, answers, place, updated, Set(), plain)
+  unanswered = @planned(lists)
+  @with_answers(unanswered.after, Set(), unanswered)
 }
 
-fn planned(vocabulary: Vocabulary, lists: Keywords) -> Outcome {
-  claim identical(result.plan, Plan(vocabulary, paths_in(lists), flat_words_in(lists)))
-  claim identical(result.after, planned_lists(result.plan, lists))
-  claim is_planned(vocabulary, result) and result.answer_lines.is_empty()
+// Applies the vocabulary and --no-synonyms, as a run without answers does.
+fn Rules.planned(self, lists: Keywords) -> Outcome {
+  claim identical(result.plan, Plan(@vocabulary, paths_in(lists), flat_words_in(lists)))
+  claim identical(result.after, @planned_lists(result.plan, lists))
+  claim @is_planned(result) and result.answer_lines.is_empty()
 
-  plan = Plan(vocabulary, paths_in(lists), flat_words_in(lists))
-  Outcome { after: planned_lists(plan, lists), plan }
+  plan = Plan(@vocabulary, paths_in(lists), flat_words_in(lists))
+  Outcome { after: @planned_lists(plan, lists), plan }
 }
 
 // Each answer settles what it's for, but an answered path can leave a synonym to list. So there are
 // up to two rounds. Each takes its words from the lists as the vocabulary `updated` them, so that a
 // word that the first round `removed` stays if the second brings a path that needs it.
-fn with_answers(
-  vocabulary: Vocabulary,
-  answers: Answers,
-  place: Place,
+fn Rules.with_answers(
+  self,
   updated: Keywords,
   removed: Set<Text>,
   take so_far: Outcome,
 ) -> Outcome {
-  spec changes = changes_for((old so_far).plan, answers, place)
+  spec changes = changes_for((old so_far).plan, @answers, @place)
   spec round = Answered(
-    vocabulary,
+    @vocabulary,
     (old so_far).plan.paths,
     flat_words_in((old so_far).after),
     changes,
     removed,
   )
 
-  claim if has_no_change((old so_far).plan, answers, place) { identical(result, old so_far) }
+  claim if has_no_change((old so_far).plan, @answers, @place) { identical(result, old so_far) }
 
   // Otherwise those answers are carried out, and the rest is decided from there.
   claim if not changes.is_empty() {
     identical(
       result.after,
-      with_answers(
-        vocabulary,
-        answers,
-        place,
-        updated,
-        round.obsolete,
-        planned(vocabulary, answered_lists(round, updated)),
-      ).after,
+      @with_answers(updated, round.obsolete, @planned(answered_lists(round, updated))).after,
     )
   }
 
-  claim if is_planned(vocabulary, old so_far) { is_planned(vocabulary, result) }
-  claim has_no_change(result.plan, answers, place)
+  claim if @is_planned(old so_far) { @is_planned(result) }
+  claim has_no_change(result.plan, @answers, @place)
 
-  given = changes_for(so_far.plan, answers, place)
+  given = changes_for(so_far.plan, @answers, @place)
   if given.is_empty() { return so_far }
 
   prove given.has(given.keys()[0])
-  answered = Answered(vocabulary, so_far.plan.paths, flat_words_in(so_far.after), given, removed)
-  next = planned(vocabulary, answered_lists(answered, updated))
-  var outcome = with_answers(vocabulary, answers, place, updated, answered.obsolete, next)
+  answered = Answered(@vocabulary, so_far.plan.paths, flat_words_in(so_far.after), given, removed)
+  next = @planned(answered_lists(answered, updated))
+  var outcome = @with_answers(updated, answered.obsolete, next)
   outcome.answer_lines.extend(given.map((_, answer) => answer.line_number))
   outcome
 }
 
-spec fn is_planned(vocabulary: Vocabulary, outcome: Outcome) -> Bool {
+spec fn Rules.is_planned(self, outcome: Outcome) -> Bool {
   any lists: Keywords {
-    identical(outcome.plan, Plan(vocabulary, paths_in(lists), flat_words_in(lists)))
-      and identical(outcome.after, planned_lists(outcome.plan, lists))
+    identical(outcome.plan, Plan(@vocabulary, paths_in(lists), flat_words_in(lists)))
+      and identical(outcome.after, @planned_lists(outcome.plan, lists))
   }
 }
 
@@ -243,32 +208,34 @@ fn flat_words_in(keywords: Keywords) -> List<Word> {
   flat
 }
 
-fn planned_lists(plan: Plan, before: Keywords) -> Keywords {
+fn Rules.planned_lists(self, plan: Plan, before: Keywords) -> Keywords {
   claim every property: Property { result.has(property) == before.has(property) }
   claim if before.has(:paths) {
     result.get(:paths) == plan.paths.map(path => words.path_text(path))
   }
 
   claim every property, items in before {
-    if property is not :paths {
+    if property is not :paths and not @no_synonyms {
       result.get(property) == plan.flat_list(as_words(items)).map(word => word.text)
     }
   }
 
-  var after = Keywords()
-  for property, items in before {
-    invariant if before.has(:paths) and not _rest.has(:paths) {
-      after.get(:paths) == plan.paths.map(path => words.path_text(path))
-    }
-
-    after[property] = if property is :paths {
-      plan.paths.map(words.path_text)
-    } else {
-      plan.flat_list(as_words(items)).map(word => word.text)
+  // The option takes just the spare synonyms from each flat list, and the rest keep their order.
+  claim every property, items in before {
+    if property is not :paths and @no_synonyms {
+      result.get(property)
+        == plan.flat_list(as_words(items))
+          .filter(word => not plan.spare_synonyms(@vocabulary).has(word.key))
+          .map(word => word.text)
     }
   }
 
-  after
+  cleared: Set<Text> = if @no_synonyms { plan.spare_synonyms(@vocabulary) } else { Set() }
+  with_lists(
+    before,
+    plan.paths,
+    list => plan.flat_list(list).filter(word => not cleared.has(word.key)),
+  )
 }
 
 fn answered_lists(answered: Answered, before: Keywords) -> Keywords {
@@ -283,43 +250,36 @@ fn answered_lists(answered: Answered, before: Keywords) -> Keywords {
     }
   }
 
+  with_lists(before, answered.paths, list => answered.flat_list(list))
+}
+
+// Returns the same lists with these paths, and with what `new_flat` makes of each flat list.
+fn with_lists(
+  before: Keywords,
+  paths: [List<Word>],
+  new_flat: fn([Word]) -> List<Word>,
+) -> Keywords {
+  claim every property: Property { result.has(property) == before.has(property) }
+  claim if before.has(:paths) {
+    result.get(:paths) == paths.map(path => words.path_text(path))
+  }
+
+  claim every property, items in before {
+    if property is not :paths {
+      result.get(property) == new_flat(as_words(items)).map(word => word.text)
+    }
+  }
+
   var after = Keywords()
   for property, items in before {
     invariant if before.has(:paths) and not _rest.has(:paths) {
-      after.get(:paths) == answered.paths.map(path => words.path_text(path))
+      after.get(:paths) == paths.map(path => words.path_text(path))
     }
 
     after[property] = if property is :paths {
-      answered.paths.map(words.path_text)
+      paths.map(words.path_text)
     } else {
-      answered.flat_list(as_words(items)).map(word => word.text)
-    }
-  }
-
-  after
-}
-
-fn without_flat_words(before: Keywords, keys: Set<Text>) -> Keywords {
-  claim every property: Property { result.has(property) == before.has(property) }
-  claim result.get(:paths) == before.get(:paths)
-  claim every property, items in before {
-    if property is not :paths {
-      result.get(property) == items.filter(item => not keys.has(Word(item).key))
-    }
-  }
-
-  var after = Keywords()
-  for property, items in before {
-    invariant every done, list in before {
-      if done is not :paths and not _rest.has(done) {
-        after.get(done) == list.filter(item => not keys.has(Word(item).key))
-      }
-    }
-
-    after[property] = if property is :paths {
-      items
-    } else {
-      items.filter(item => not keys.has(Word(item).key))
+      new_flat(as_words(items)).map(word => word.text)
     }
   }
 
