@@ -81,8 +81,15 @@ type Rules {
   no_synonyms: Bool,
 }
 
-// `plan` is the latest, and `after` is what it makes of the lists.
-type Outcome { plan: Plan, after: Keywords, answer_lines: Set<Int> = Set() }
+// Where a photo stands after the vocabulary's update, or after a round of answers.
+type Outcome {
+  // The latest plan, and what it makes of the lists.
+  plan: Plan,
+  after: Keywords,
+  // The lines of the answers so far, and the keys of the flat words that they've taken away.
+  answer_lines: Set<Int> = Set(),
+  removed_by_answers: Set<Text> = Set(),
+}
 
 // Answers see only the lists that a run without them would save, so it's all the same whether an
 // earlier run saved those.
@@ -92,65 +99,78 @@ fn Rules.decide(self, lists: Keywords) -> Outcome {
     identical(result, @planned(lists))
   }
 
-  claim identical(result, @with_answers(@planned(lists).after, Set(), @planned(lists)))
+  claim identical(result, @with_answers(@planned(lists).after, @planned(lists)))
 
   // In the end the lists and the questions are one plan's, and no answer is left to apply.
   claim @is_planned(result) and has_no_change(result.plan, @answers, @place)
 
   unanswered = @planned(lists)
-  @with_answers(unanswered.after, Set(), unanswered)
+  @with_answers(unanswered.after, unanswered)
 }
 
 // Applies the vocabulary and --no-synonyms, as a run without answers does.
 fn Rules.planned(self, lists: Keywords) -> Outcome {
   claim identical(result.plan, Plan(@vocabulary, paths_in(lists), flat_words_in(lists)))
   claim identical(result.after, @planned_lists(result.plan, lists))
-  claim @is_planned(result) and result.answer_lines.is_empty()
+  claim @is_planned(result)
+  claim result.answer_lines.is_empty() and result.removed_by_answers.is_empty()
 
   plan = Plan(@vocabulary, paths_in(lists), flat_words_in(lists))
   Outcome { after: @planned_lists(plan, lists), plan }
 }
 
 // Each answer settles what it's for, but an answered path can leave a synonym to list. So there are
-// up to two rounds. Each takes its words from the lists as the vocabulary `updated` them, so that a
-// word that the first round `removed` stays if the second brings a path that needs it.
-fn Rules.with_answers(
-  self,
-  updated: Keywords,
-  removed: Set<Text>,
-  take so_far: Outcome,
-) -> Outcome {
-  spec changes = changes_for((old so_far).plan, @answers, @place)
-  spec round = Answered(
-    @vocabulary,
-    (old so_far).plan.paths,
-    flat_words_in((old so_far).after),
-    changes,
-    removed,
-  )
-
-  claim if has_no_change((old so_far).plan, @answers, @place) { identical(result, old so_far) }
+// up to two rounds.
+fn Rules.with_answers(self, unanswered_lists: Keywords, take previous: Outcome) -> Outcome {
+  claim if has_no_change((old previous).plan, @answers, @place) { identical(result, old previous) }
 
   // Otherwise those answers are carried out, and the rest is decided from there.
-  claim if not changes.is_empty() {
+  claim if changes_for((old previous).plan, @answers, @place) returns due and not due.is_empty() {
     identical(
-      result.after,
-      @with_answers(updated, round.obsolete, @planned(answered_lists(round, updated))).after,
+      result,
+      @with_answers(unanswered_lists, @next_round(unanswered_lists, old previous, due)),
     )
   }
 
-  claim if @is_planned(old so_far) { @is_planned(result) }
+  claim if @is_planned(old previous) { @is_planned(result) }
   claim has_no_change(result.plan, @answers, @place)
 
-  given = changes_for(so_far.plan, @answers, @place)
-  if given.is_empty() { return so_far }
+  changes = changes_for(previous.plan, @answers, @place)
+  if changes.is_empty() { return previous }
 
-  prove given.has(given.keys()[0])
-  answered = Answered(@vocabulary, so_far.plan.paths, flat_words_in(so_far.after), given, removed)
-  next = @planned(answered_lists(answered, updated))
-  var outcome = @with_answers(updated, answered.obsolete, next)
-  outcome.answer_lines.extend(given.map((_, answer) => answer.line_number))
-  outcome
+  prove changes.has(changes.keys()[0])
+  @with_answers(unanswered_lists, @next_round(unanswered_lists, previous, changes))
+}
+
+// Carries out one round of answers, and plans again. The new flat lists start from those before any
+// answer, so a word that an earlier round removed is back in its place if a new path needs it.
+fn Rules.next_round(
+  self,
+  unanswered_lists: Keywords,
+  previous: Outcome,
+  changes: Map<Text, Answer>,
+) -> Outcome {
+  spec round = Answered(
+    @vocabulary,
+    previous.plan.paths,
+    flat_words_in(previous.after),
+    changes,
+    previous.removed_by_answers,
+  )
+
+  spec replanned = @planned(answered_lists(round, unanswered_lists))
+  claim identical(result.plan, replanned.plan) and identical(result.after, replanned.after)
+  claim identical(result.removed_by_answers, round.obsolete)
+  claim @is_planned(result)
+
+  flat = flat_words_in(previous.after)
+  answered = Answered(@vocabulary, previous.plan.paths, flat, changes, previous.removed_by_answers)
+  new_lines = Set.of(changes.map((_, answer) => answer.line_number))
+  Outcome {
+    ..@planned(answered_lists(answered, unanswered_lists)),
+    answer_lines: previous.answer_lines.union(new_lines),
+    removed_by_answers: answered.obsolete,
+  }
 }
 
 spec fn Rules.is_planned(self, outcome: Outcome) -> Bool {
