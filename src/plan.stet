@@ -1,7 +1,7 @@
 // Decides what one photo's keywords become.
 part plan/answering, plan/terms, plan/lemmas
 
-import ./answers { Answer }
+import ./answers { Answer, Answers, Place }
 import ./outline { Keyword }
 import ./vocabulary {
   Id, Vocabulary, goes_by, is_at, lineage_is_passed, runs_through, sure_word_is_passed,
@@ -119,11 +119,11 @@ pub fn Plan.new(vocabulary: Vocabulary, paths: [List<Word>], flat: [Word]) -> Pl
 }
 
 // The report has this path or flat word, whether for review or as unknown.
-pub spec fn Plan.lists(self, text: Str) -> Bool {
+spec fn Plan.lists(self, text: Str) -> Bool {
   @unknown.has(text) or @questions.any(question => question.text == text)
 }
 
-pub fn Plan.listed(self) -> List<Text> {
+fn Plan.listed(self) -> List<Text> {
   claim every text: Text { result.has(text) == @lists(text) }
 
   @questions.map(question => question.text) + @unknown

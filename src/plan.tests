@@ -236,11 +236,7 @@ test "a synonym isn't spare if it's a parent on one of the photo's paths" {
 fn Photo.answered(self, lines: Str, text: Str = studio) -> Photo {
   tree = vocabulary.parse(text)
   all = answers.parse(".\n  {lines.replace(", ", "\n  ")}", tree, _ => [])
-  var given = Map<Text, Answer>()
-  for listed in @plan(text).listed() {
-    if all.find([], listed) is some(answer) { given[listed] = answer }
-  }
-
+  given = changes_for(@plan(text), all, [])
   answered = Answered(tree, items(@paths).map(words.split_path), @words(), given, Set())
   photo = Photo {
     paths: answered.paths.map(words.path_text).join(", "),

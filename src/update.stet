@@ -1,6 +1,6 @@
 // Applies the vocabulary, and then the answers, to the text of one sidecar.
-import ./answers { Answer, Answers, Choice, Place }
-import ./plan { Answered, Plan, Question }
+import ./answers { Answers, Choice, Place }
+import ./plan { Answered, Change, Plan, Question, changes_for, has_no_change }
 import ./sidecar { Keywords, Property }
 import ./vocabulary { Vocabulary }
 import ./words { Word }
@@ -148,7 +148,7 @@ fn Rules.next_round(
   self,
   unanswered_lists: Keywords,
   previous: Outcome,
-  changes: Map<Text, Answer>,
+  changes: Map<Text, Change>,
 ) -> Outcome {
   spec round = Answered(
     @vocabulary,
@@ -165,7 +165,7 @@ fn Rules.next_round(
 
   flat = flat_words_in(previous.after)
   answered = Answered(@vocabulary, previous.plan.paths, flat, changes, previous.removed_by_answers)
-  new_lines = Set.of(changes.map((_, answer) => answer.line_number))
+  new_lines = Set.of(changes.map((_, change) => change.line_number))
   Outcome {
     ..@planned(answered_lists(answered, unanswered_lists)),
     answer_lines: previous.answer_lines.union(new_lines),
@@ -178,34 +178,6 @@ spec fn Rules.is_planned(self, outcome: Outcome) -> Bool {
     identical(outcome.plan, Plan(@vocabulary, paths_in(lists), flat_words_in(lists)))
       and identical(outcome.after, @planned_lists(outcome.plan, lists))
   }
-}
-
-spec fn has_no_change(plan: Plan, answers: Answers, place: Place) -> Bool {
-  every listed: Text {
-    if plan.lists(listed) { not is_change(answers.find(place, listed)) }
-  }
-}
-
-spec fn is_change(found: Answer?) -> Bool { found is some(answer) and answer.choice is not :keep }
-
-// Returns the answers, other than (keep), to what the plan lists.
-fn changes_for(plan: Plan, answers: Answers, place: Place) -> Map<Text, Answer> {
-  claim every listed, answer in result {
-    plan.lists(listed) and answers.find(place, listed) == answer and is_change(answer)
-  }
-
-  claim every listed: Text {
-    if plan.lists(listed) and is_change(answers.find(place, listed)) { result.has(listed) }
-  }
-
-  var given = Map<Text, Answer>()
-  for listed in plan.listed() {
-    if answers.find(place, listed) is some(answer) and answer.choice is not :keep {
-      given[listed] = answer
-    }
-  }
-
-  given
 }
 
 fn paths_in(keywords: Keywords) -> List<List<Word>> {

@@ -1,6 +1,30 @@
 // Carries out the photographer's answers, on a photo that the vocabulary has already updated.
 part of plan
 
+// An answer that replaces or drops something. A (keep) only stops the report from listing it, which
+// Update.new sees to.
+pub type Change = Answer where it.choice is not :keep
+
+// Returns the changes that the answers ask for, by the text that the plan lists.
+pub fn changes_for(plan: Plan, answers: Answers, place: Place) -> Map<Text, Change> {
+  claim every listed, answer in result {
+    plan.lists(listed) and answers.find(place, listed) == answer and is_change(answer)
+  }
+
+  claim every listed: Text {
+    if plan.lists(listed) and is_change(answers.find(place, listed)) { result.has(listed) }
+  }
+
+  var given = Map<Text, Change>()
+  for listed in plan.listed() {
+    if answers.find(place, listed) is some(answer) and answer.choice is not :keep {
+      given[listed] = answer
+    }
+  }
+
+  given
+}
+
 // What a photo's answers do, all together. As after any move, the next plan adds the new paths'
 // keywords to the flat lists, and says what's left to list.
 pub type Answered {
@@ -9,13 +33,13 @@ pub type Answered {
   pub readonly obsolete: Set<Text>,
 }
 
-// `given` has the answers by the text that the report lists. `removed` is what an earlier round
-// found obsolete, which a path from this one may need after all.
+// `given` is from `changes_for`. `removed` is what an earlier round found obsolete, which a path
+// from this one may need after all.
 pub fn Answered.new(
   vocabulary: Vocabulary,
   paths: [List<Word>],
   flat: [Word],
-  given: Map<Text, Answer>,
+  given: Map<Text, Change>,
   removed: Set<Text>,
 ) -> Answered {
   // A path stays unless it's answered, and a current path always does.
@@ -48,7 +72,7 @@ pub fn Answered.new(
         and (removed.has(word.key)
           or is_replaceable(vocabulary, paths, word)
           or (not is_needed(vocabulary, paths, word.key)
-            and flat.any(same => same.key == word.key and has_change(given, same.text)))))
+            and flat.any(same => same.key == word.key and given.has(same.text)))))
   }
 
   claim every key in removed {
@@ -100,7 +124,7 @@ pub fn Answered.flat_list(self, list: [Word]) -> List<Word> {
 }
 
 // Returns none if the path is dropped.
-fn answered_path(vocabulary: Vocabulary, path: [Word], given: Map<Text, Answer>) -> List<Word>? {
+fn answered_path(vocabulary: Vocabulary, path: [Word], given: Map<Text, Change>) -> List<Word>? {
   claim if not is_answered(vocabulary, path, given) {
     result is some(new) and new == path
   } else if given.get(words.path_text(path))?.choice is some(:keyword(id)) {
@@ -111,24 +135,19 @@ fn answered_path(vocabulary: Vocabulary, path: [Word], given: Map<Text, Answer>)
 
   // A current path isn't listed, though a flat word with the same text may be.
   if vocabulary.keyword_at(path) is not none { return copy path }
-  answer = given.get(words.path_text(path)) else return copy path
-  match answer.choice {
-    :keyword(id) => vocabulary.keywords[id].path
-    :drop => none
-    :keep => copy path
-  }
+  change = given.get(words.path_text(path)) else return copy path
+  if change.choice is :keyword(id) { vocabulary.keywords[id].path } else { none }
 }
 
-fn chosen_keyword(word: Word, given: Map<Text, Answer>) -> Id? {
+fn chosen_keyword(word: Word, given: Map<Text, Change>) -> Id? {
   if given.get(word.text)?.choice is some(:keyword(id)) { id } else { none }
 }
 
 // Returns the keys of the words that are replaced or dropped.
-fn answered_keys(flat: [Word], given: Map<Text, Answer>) -> Set<Text> {
+fn answered_keys(flat: [Word], given: Map<Text, Change>) -> Set<Text> {
   claim every key: Text {
-    result.has(key) == flat.any(word => word.key == key and has_change(given, word.text))
+    result.has(key) == flat.any(word => word.key == key and given.has(word.text))
   }
 
-  changed = flat.filter(word => given.get(word.text) is some(answer) and answer.choice is not :keep)
-  Set.of(words.keys(changed))
+  Set.of(words.keys(flat.filter(word => given.has(word.text))))
 }

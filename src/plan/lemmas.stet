@@ -142,7 +142,7 @@ pub proof fn answers_leave_nothing_to_guess(
   vocabulary: Vocabulary,
   paths: [List<Word>],
   flat: [Word],
-  given: Map<Text, Answer>,
+  given: Map<Text, Change>,
   removed: Set<Text>,
   list: [Word],
   new_flat: [Word],

@@ -169,24 +169,29 @@ spec fn is_settled(vocabulary: Vocabulary, paths: [List<Word>], flat: [Word]) ->
   }
 }
 
-spec fn has_change(given: Map<Text, Answer>, text: Str) -> Bool {
-  given.get(text) is some(answer) and answer.choice is not :keep
+// Nothing that the plan lists has an answer other than (keep).
+pub spec fn has_no_change(plan: Plan, answers: Answers, place: Place) -> Bool {
+  every listed: Text {
+    if plan.lists(listed) { not is_change(answers.find(place, listed)) }
+  }
 }
 
-spec fn chooses(given: Map<Text, Answer>, text: Str, id: Int) -> Bool {
+spec fn is_change(found: Answer?) -> Bool { found is some(answer) and answer.choice is not :keep }
+
+spec fn chooses(given: Map<Text, Change>, text: Str, id: Int) -> Bool {
   given.get(text) is some(answer) and answer.choice is :keyword(chosen) and chosen == id
 }
 
 // The path isn't a current one, and an answer replaces or drops it.
-spec fn is_answered(vocabulary: Vocabulary, path: [Word], given: Map<Text, Answer>) -> Bool {
-  has_change(given, path.map(word => word.text).join("|"))
+spec fn is_answered(vocabulary: Vocabulary, path: [Word], given: Map<Text, Change>) -> Bool {
+  given.has(path.map(word => word.text).join("|"))
     and not vocabulary.keywords.any(keyword => is_at(keyword, words.keys_in(path)))
 }
 
 spec fn is_chosen_for_path(
   vocabulary: Vocabulary,
   paths: [List<Word>],
-  given: Map<Text, Answer>,
+  given: Map<Text, Change>,
   id: Int,
 ) -> Bool {
   paths.any(
@@ -199,7 +204,7 @@ spec fn is_chosen_for_word(
   vocabulary: Vocabulary,
   paths: [List<Word>],
   flat: [Word],
-  given: Map<Text, Answer>,
+  given: Map<Text, Change>,
   id: Int,
 ) -> Bool {
   flat.any(word => not is_needed(vocabulary, paths, word.key) and chooses(given, word.text, id))
