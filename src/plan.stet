@@ -242,6 +242,8 @@ fn with_paths_for(vocabulary: Vocabulary, assigned: [Id], moved: [List<Word>]) -
   paths
 }
 
+// This is a function for the sake of its claims. Without them, `with_paths_for` takes a long search
+// to prove.
 fn without_repeats(list: [List<Word>]) -> List<List<Word>> {
   claim every path in list { result.has(path) }
   claim every path in result { list.has(path) }

@@ -105,13 +105,7 @@ pub fn Answered.new(
     }
   }
 
-  Answered { paths: new_paths, obsolete: unneeded(leaving, needed) }
-}
-
-fn unneeded(keys: Set<Text>, needed: Set<Text>) -> Set<Text> {
-  claim every key: Text { result.has(key) == (keys.has(key) and not needed.has(key)) }
-
-  keys.difference(needed)
+  Answered { paths: new_paths, obsolete: leaving.difference(needed) }
 }
 
 // Returns the words that stay in one of the photo's flat lists.

@@ -32,7 +32,8 @@ spec fn is_parent_on(paths: [List<Word>], key: Str) -> Bool {
   paths.any(path => any at in 0..path.size - 1 { path[at].key == key })
 }
 
-// The word is on the photo as a synonym, and not also as a keyword's name or as a parent.
+// The word is on the photo as a synonym, and not also as a keyword's name or as a parent. And every
+// keyword that it fits, on the photo or not, has it as a synonym.
 spec fn is_spare_synonym(vocabulary: Vocabulary, paths: [List<Word>], key: Str) -> Bool {
   is_synonym_on(vocabulary, paths, key)
     and vocabulary.is_always_synonym(key)
