@@ -29,8 +29,8 @@ pub fn Keyword.had_name(self, key: Str) -> Bool {
   @former_paths.any(former => former is [name] and name.key == key)
 }
 
-// Returns true for its name, a synonym or a former name.
-pub fn Keyword.is_known_as(self, key: Str) -> Bool {
+// Returns true if it has the word by itself: as its name, as a synonym or as a former name.
+pub fn Keyword.has_alone(self, key: Str) -> Bool {
   @name().key == key or @has_synonym(key) or @had_name(key)
 }
 

@@ -13,7 +13,8 @@ pub type Vocabulary {
   by_word: Map<Text, List<Id>> = Map(),
   // For the keys of each current path, its keyword.
   by_path: Map<List<Text>, Id> = Map(),
-  // What `find_lost_parents` returns, saved once all the keywords have been added.
+  // What `find_lost_parents` returns. That needs a Vocabulary to look paths up in, and any keyword
+  // can change its answer, so this is none until `parse` has added them all.
   lost_parents: Set<Text>? = none,
 }
   claim every key: Text, id: Id {
@@ -128,8 +129,10 @@ pub fn Vocabulary.doubtful_fit(self, word: Word) -> Id? {
   [id] = @fits(word) else return none
   keyword = @keywords[id]
   if keyword.had_name(word.key) { return none }
+
+  // The fallback never runs, since `parse` saves them. It makes the claims hold for any Vocabulary.
   lost_parents = @lost_parents else @find_lost_parents()
-  if keyword.is_known_as(word.key) and not lost_parents.has(word.key) { none } else { id }
+  if keyword.has_alone(word.key) and not lost_parents.has(word.key) { none } else { id }
 }
 
 // Returns the keyword whose whole current path this is.
@@ -167,6 +170,7 @@ pub fn Vocabulary.lineage(self, path: [Word]) -> List<Id> {
 pub fn Vocabulary.passed_by(self, path: [Word]) -> List<Id> {
   claim every id: Id { result.has(id) == @passes(path, id) }
 
+  // A path of one word is a bare keyword, so it has every meaning that a flat word has.
   if path is [word] {
     if @keyword_at(path) is some(current) { return [current] }
     [id] = @fits(word) else return []
@@ -270,7 +274,7 @@ pub fn Vocabulary.place(self, path: [Word]) -> Placement {
 
 // Given a path that leads to the keyword, returns false if it does so only as a synonym.
 fn brings_children(keyword: Keyword, keys: [Text]) -> Bool {
-  claim result == is_named_by(keyword, keys)
+  claim result == would_bring_children(keyword, keys)
 
   key = keys[keys.size - 1]
   keyword.name().key == key
@@ -291,14 +295,14 @@ fn Vocabulary.meanings(self, keys: [Text], parents: [Id], is_bare: Bool) -> List
   key = keys[keys.size - 1]
   candidates = @by_word.get(key) else return []
   prove every id in candidates {
-    @keywords[id].is_known_as(key) == has_alone(@keywords[id], key)
+    @keywords[id].has_alone(key) == has_alone(@keywords[id], key)
   }
 
   // Nothing is above a path's first word to say which branch it's on. So if it may have been at the
   // top level, each keyword that's known by it counts, until a later word tells them apart.
   if keys.size == 1 {
     if is_bare { return candidates }
-    named = candidates.filter(id => @keywords[id].is_known_as(key))
+    named = candidates.filter(id => @keywords[id].has_alone(key))
     was_top = named.any(id => @keywords[id].parent is none or @keywords[id].had_name(key))
     return if was_top { named } else { [] }
   }
@@ -309,7 +313,7 @@ fn Vocabulary.meanings(self, keys: [Text], parents: [Id], is_bare: Bool) -> List
   prove not @keywords.any(other => is_at(other, keys))
   candidates.filter(id => {
     keyword = @keywords[id]
-    keyword.parent is some(parent) and parents.has(parent) and keyword.is_known_as(key)
+    keyword.parent is some(parent) and parents.has(parent) and keyword.has_alone(key)
   })
 }
 

@@ -80,7 +80,7 @@ pub proof fn sure_word_is_passed(
   at: Size,
 ) {
   require vocabulary.is_sure_meaning(word, id)
-  require not was_called(vocabulary.keywords[id], word.key)
+  require not had_name(vocabulary.keywords[id], word.key)
   require vocabulary.keywords.has(owner) and owner.former_paths.has(former)
   require at < former.size and former[at].key == word.key
   claim vocabulary.passes(former, id)

@@ -1,21 +1,22 @@
 // The terms in which a vocabulary's claims are stated. None of them calls the code that it judges.
+// `has_alone` and `had_name` check Keyword's methods of the same names, so keep them apart.
 part of vocabulary
 
 // A keyword goes by its name, its synonyms and the last word of each former path.
 pub spec fn goes_by(keyword: Keyword, key: Str) -> Bool {
-  is_called(keyword, key) or keyword.former_paths.any(path => ends_in(path, key))
+  has_name_or_synonym(keyword, key) or keyword.former_paths.any(path => ends_in(path, key))
 }
 
-spec fn is_called(keyword: Keyword, key: Str) -> Bool {
+spec fn has_name_or_synonym(keyword: Keyword, key: Str) -> Bool {
   ends_in(keyword.path, key) or keyword.synonyms.any(word => word.key == key)
 }
 
 // The keyword has the word by itself: as its name, as a synonym or on a `was:` line of its own.
 spec fn has_alone(keyword: Keyword, key: Str) -> Bool {
-  is_called(keyword, key) or was_called(keyword, key)
+  has_name_or_synonym(keyword, key) or had_name(keyword, key)
 }
 
-spec fn was_called(keyword: Keyword, key: Str) -> Bool {
+spec fn had_name(keyword: Keyword, key: Str) -> Bool {
   keyword.former_paths.any(former => former is [name] and name.key == key)
 }
 
@@ -32,8 +33,8 @@ pub spec fn Vocabulary.is_only_meaning(self, word: Word, id: Int) -> Bool {
 pub spec fn Vocabulary.may_be_leftover(self, word: Word) -> Bool {
   any id, keyword in @keywords {
     @is_only_meaning(word, id)
-      and not was_called(keyword, word.key)
-      and (not is_called(keyword, word.key) or @is_lost_parent(word.key))
+      and not had_name(keyword, word.key)
+      and (not has_name_or_synonym(keyword, word.key) or @is_lost_parent(word.key))
   }
 }
 
@@ -84,9 +85,9 @@ pub spec fn was_at(keyword: Keyword, keys: [Text]) -> Bool {
 }
 
 // The path ends in the keyword's name or a former name, or is one of its whole former paths.
-spec fn is_named_by(keyword: Keyword, keys: [Text]) -> Bool {
+spec fn would_bring_children(keyword: Keyword, keys: [Text]) -> Bool {
   key = keys.last() else return false
-  ends_in(keyword.path, key) or was_called(keyword, key) or was_at(keyword, keys)
+  ends_in(keyword.path, key) or had_name(keyword, key) or was_at(keyword, keys)
 }
 
 // The path with these keys could mean this keyword. A current path comes first, then a whole former
@@ -111,7 +112,7 @@ pub spec fn Vocabulary.could_mean(self, keys: [Text], id: Int, is_bare: Bool) ->
 }
 
 spec fn may_have_been_top(keyword: Keyword, key: Str) -> Bool {
-  keyword.parent is none or was_called(keyword, key)
+  keyword.parent is none or had_name(keyword, key)
 }
 
 // A path of one word is as bare as a flat word, unless it's a top-level keyword.
@@ -128,7 +129,7 @@ pub spec fn Vocabulary.leads_to(self, path: [Word], known: Int, id: Int) -> Bool
     and 0 <= id < @keywords.size
     and not @is_leftover_path(path)
     and (every at in known..path.size { @lacks(path[at]) })
-    and (known == path.size or is_named_by(@keywords[id], keys_in(path)[..known]))
+    and (known == path.size or would_bring_children(@keywords[id], keys_in(path)[..known]))
     and every other in 0..@keywords.size {
       @could_mean(keys_in(path)[..known], other, path.size == 1) == (other == id)
     }
@@ -136,6 +137,10 @@ pub spec fn Vocabulary.leads_to(self, path: [Word], known: Int, id: Int) -> Bool
 
 // The path begins with words that can mean nothing but this keyword, by its current path or an old
 // one. The rest of the path may lead somewhere else, or nowhere.
+//
+// A path of one word is a bare keyword, so the last words of whole former paths count for it too,
+// as they don't at the start of a longer one. If that gives it a second meaning, it passes neither.
+// If it may be a leftover, it can still pass its keyword, whose synonyms wait with it for review.
 pub spec fn Vocabulary.passes(self, path: [Word], id: Int) -> Bool {
   keyword = @keywords.get(id) else return false
   if path is [word] {
