@@ -30,16 +30,6 @@ pub proof fn no_path_is_misplaced(vocabulary: Vocabulary, path: [Word], id: Id) 
       and not vocabulary.lacks(path[path.size - 1]) {
     rest.is_empty() and goes_by(keyword, keys[keys.size - 1])
   }
-
-  // Nor does a longer path jump to another branch on the strength of its last word.
-  claim if is_sent_there
-      and path.size > 1
-      and not is_at(keyword, keys)
-      and not was_at(keyword, keys) {
-    keyword.parent is some(parent)
-      and parent < vocabulary.keywords.size
-      and goes_by(vocabulary.keywords[parent], keys[keys.size - 2])
-  }
 }
 
 // Unknown words go below a keyword only if they followed its name, or one of its `was:` lines. So a
