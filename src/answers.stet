@@ -6,7 +6,7 @@
 //     2026/Smith/IMG_0002.xmp
 //       Wrap -> (keep)
 import unicode
-import ./outline
+import ./lines { Line }
 import ./vocabulary { Id, Vocabulary }
 import ./words
 
@@ -69,10 +69,7 @@ pub fn Answers.find(self, sidecar: [Text], listed: Str) -> Answer? {
 // A flat word may have bars in it too, and the report lists it just as it would a path.
 fn subject_of(text: Str) -> List<Text> { words.keys(words.split_path(text)) }
 
-pub data Mistake { line_number: Int, problem: Problem }
-
 pub table Problem   | message: Str {
-  odd_space         | "indent with tabs or ordinary spaces"
   no_such_place     | "this place isn't an existing folder or .xmp file"
   unreachable_place | "this place can't be looked at"
   no_place_above    | "an answer has to be indented below a folder or an .xmp file"
@@ -82,34 +79,31 @@ pub table Problem   | message: Str {
   duplicate         | "this is already answered for the same place"
 }
 
+Problem is Shown {
+  fn text(self) -> Text { @message }
+}
+
 // `locate` returns where a place really is.
 pub fn parse(text: Str, vocabulary: Vocabulary, locate: fn(Str) -> Place fails Problem) -> Answers {
   var answers = Answers(), place: Place? = none
-  for index, line in text.lines() {
-    if outline.is_blank_or_comment(line) { continue }
-    line_number = index + 1
-    {
-      (indent, content) = outline.split_indent(line) else fail Problem.odd_space
-      if indent.is_empty() {
-        place = locate(content)
-      } else {
-        answers.add(vocabulary, place else fail Problem.no_place_above, content, line_number)
-      }
-    } catch problem {
-      fail Mistake { line_number, problem }
+  lines.read(text, line => {
+    if line.indent.is_empty() {
+      place = locate(line.content)
+    } else {
+      answers.add(vocabulary, place else fail Problem.no_place_above, line)
     }
-  }
+  })
 
   answers
 }
 
-fn Answers.add(edit self, vocabulary: Vocabulary, place: Place, line: Str, line_number: Int) {
-  (left, some(right)) = line.cut_text("->") else fail Problem.no_arrow
+fn Answers.add(edit self, vocabulary: Vocabulary, place: Place, line: Line) {
+  (left, some(right)) = line.content.cut_text("->") else fail Problem.no_arrow
   if unicode.trim(left).is_empty() or unicode.trim(right).is_empty() { fail Problem.empty_side }
   choice = parse_choice(vocabulary, right) else fail Problem.bad_choice
   edit places = @by_subject.get_or_insert(subject_of(left), Map())
   if places.has(place) { fail Problem.duplicate }
-  places[place] = Answer { line_number, choice }
+  places[place] = Answer { line_number: line.number, choice }
 }
 
 fn parse_choice(vocabulary: Vocabulary, text: Str) -> Choice? {

@@ -1,3 +1,4 @@
+import ./lines { Mistake }
 import ./samples { Name, joined, studio }
 
 // Every place exists but `missing`, and is where it says.
@@ -58,7 +59,6 @@ test "the nearest place that answers a word wins" (lines: List<(Short, Name)>, s
 test "the first mistake is reported with its line" {
   (text, line_number, problem) = each(
     ("# None yet\n  Wrap -> (drop)", 2, Problem.no_place_above),
-    ("s\n\u{a0}Wrap -> (drop)", 2, Problem.odd_space),
     ("s\n  Wrap > (drop)", 2, Problem.no_arrow),
     ("s\n  -> (drop)", 2, Problem.empty_side),
     ("s\n  Wrap -> ", 2, Problem.empty_side),
@@ -67,7 +67,11 @@ test "the first mistake is reported with its line" {
     ("s\n  A|B -> (drop)\nt\n  A|B -> (drop)\ns/\n  a | b -> (keep)", 6, Problem.duplicate),
   )
 
-  expect parsed("{text}\nmissing\n  Wrap") fails Mistake { line_number, problem }
+  expect parsed("{text}\nmissing\n  Wrap") fails Mistake(line_number, problem)
+}
+
+test "an answer can't be indented with an odd space" {
+  expect parsed("s\n\u{a0}Wrap -> (drop)\nmissing\n  Wrap") fails Mistake(2, lines.odd_space)
 }
 
 test "a former path, a synonym or part of a path is no answer" {
@@ -83,5 +87,5 @@ test "a former path, a synonym or part of a path is no answer" {
     "Poses -> (drop)",
   )
 
-  expect choice_in("Wrap -> {right}") fails Mistake { line_number: 2, problem: :bad_choice }
+  expect choice_in("Wrap -> {right}") fails Mistake(2, Problem.bad_choice)
 }

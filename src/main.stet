@@ -5,7 +5,7 @@ import io
 import scan
 import system
 import ./answers { Answers, Place }
-import ./outline
+import ./lines { Mistake }
 import ./report { Report }
 import ./search { Found, Operand, find_sidecars, is_xmp }
 import ./update { Update }
@@ -167,11 +167,7 @@ fn print_lines(lines: [Text]) {
 }
 
 fn read_vocabulary(path: Path) -> Vocabulary {
-  text = io.read_text(path) catch e { fail Refusal { message: e.unquoted() } }
-  tree = vocabulary.parse(text) catch outline.Mistake { line_number, problem } {
-    fail Refusal { message: "{path.display()}:{line_number}: {problem.message}" }
-  }
-
+  tree = parse_file(path, text => vocabulary.parse(text))
   if tree.keywords.is_empty() {
     fail Refusal { message: "{path.display()}: it has no keywords" }
   }
@@ -180,9 +176,13 @@ fn read_vocabulary(path: Path) -> Vocabulary {
 }
 
 fn read_answers(path: Path, tree: Vocabulary) -> Answers {
+  parse_file(path, text => answers.parse(text, tree, place => locate(place, path)))
+}
+
+fn parse_file<T: Owned>(path: Path, parse: fn(Str) -> T fails Mistake) -> T {
   text = io.read_text(path) catch e { fail Refusal { message: e.unquoted() } }
-  answers.parse(text, tree, place => locate(place, path)) catch mistake {
-    fail Refusal { message: "{path.display()}:{mistake.line_number}: {mistake.problem.message}" }
+  parse(text) catch mistake {
+    fail Refusal { message: "{path.display()}:{mistake.line_number}: {mistake.message}" }
   }
 }
 

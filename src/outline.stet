@@ -6,6 +6,7 @@
 //         was: Fabrics
 //         was: Studio|Cloths
 import unicode
+import ./lines { Line, Mistake }
 import ./words { Word }
 
 pub data Keyword {
@@ -34,11 +35,8 @@ pub fn Keyword.has_alone(self, key: Str) -> Bool {
   @name().key == key or @has_synonym(key) or @had_name(key)
 }
 
-pub data Mistake { line_number: Int, problem: Problem }
-
 pub table Problem  | message: Str {
   bad_indent       | "the indentation doesn't line up with a line above"
-  odd_space        | "indent with tabs or ordinary spaces"
   empty_name       | "a name is empty"
   bad_character    | "a name has a tab or another control character in it"
   bar_in_name      | "only a `was:` line can have a | in it"
@@ -47,6 +45,10 @@ pub table Problem  | message: Str {
   below_a_note     | "nothing can be indented below a synonym or a `was:` line"
   duplicate        | "this keyword is already listed under the same parent"
   still_in_use     | "this former name is still a keyword, so old photos would look like new ones"
+}
+
+Problem is Shown {
+  fn text(self) -> Text { @message }
 }
 
 type Entry = keyword(Word) | heading(Word) | synonym(Word) | former(List<Word>)
@@ -64,51 +66,33 @@ type Outline {
   retired: List<Retired> = [],
 }
 
-const indentation = ascii_set(" \t")
-
 pub fn parse(text: Str) -> List<Keyword> {
   var outline = Outline {}
-  for index, line in text.trim_prefix("\u{feff}").lines() {
-    if is_blank_or_comment(line) { continue }
-    outline.add_line(line, index + 1) catch problem {
-      fail Mistake { line_number: index + 1, problem }
-    }
-  }
+
+  // `read` drops one byte order mark. A second would become an unseen part of the first keyword.
+  lines.read(text.trim_prefix("\u{feff}"), line => outline.add_line(line))
 
   // If a path were both current and out of date, a second run would move its photos again.
   for retired in outline.retired {
     if outline.by_path.get(retired.keys) is some(owner) and owner != retired.keyword {
-      fail Mistake { line_number: retired.line_number, problem: :still_in_use }
+      fail Mistake(retired.line_number, Problem.still_in_use)
     }
   }
 
   take outline.keywords
 }
 
-pub fn is_blank_or_comment(line: Str) -> Bool {
-  content = unicode.trim(line)
-  content.is_empty() or content == "#" or content.starts_with("# ")
-}
-
-// Returns a line's indentation and what it says, or none if it's indented with an odd space.
-pub fn split_indent(line: Str) -> (Str, Str)? {
-  indent = line[..line.skip(0, indentation)]
-  content = unicode.trim(line)
-  if line[indent.size..].starts_with(content) { (indent, content) } else { none }
-}
-
-fn Outline.add_line(edit self, line: Str, line_number: Int) {
-  (indent, content) = split_indent(line) else fail Problem.odd_space
-  parent = @climb_to(indent)
+fn Outline.add_line(edit self, line: Line) {
+  parent = @climb_to(line.indent)
   var keyword: Size? = none
-  match parse_entry(content) {
+  match parse_entry(line.content) {
     :keyword(name) => keyword = @add_keyword(parent, name, is_heading: false)
     :heading(name) => keyword = @add_keyword(parent, name, is_heading: true)
     :synonym(word) => @keywords[parent else fail Problem.no_keyword_above].synonyms.push(word)
-    :former(path) => @add_former(parent else fail Problem.no_keyword_above, path, line_number)
+    :former(path) => @add_former(parent else fail Problem.no_keyword_above, path, line.number)
   }
 
-  @levels.push(Level { indent, keyword })
+  @levels.push(Level { indent: line.indent, keyword })
 }
 
 // Closes the levels that a line with this indentation ends, and returns the keyword that it's

@@ -28,26 +28,24 @@ test "brackets around a whole name make it a heading" {
 }
 
 test "a mistake is reported with its line" {
-  expect parse("\tA") fails Mistake { line_number: 1, problem: :bad_indent }
-  expect parse("A\n    B\n  C") fails Mistake { line_number: 3, problem: :bad_indent }
-  expect parse("A\n\tB\n    C") fails Mistake { line_number: 3, problem: :bad_indent }
-  expect parse("A\n\u{a0}B") fails Mistake { line_number: 2, problem: :odd_space }
-  expect parse("A\n\twas: B||C") fails Mistake { line_number: 2, problem: :empty_name }
-  expect parse("A\rB") fails Mistake { line_number: 1, problem: :bad_character }
-  expect parse("A|B") fails Mistake { line_number: 1, problem: :bar_in_name }
-  expect parse("A\n\t\{b") fails Mistake { line_number: 2, problem: :unclosed_synonym }
-  expect parse("A\nwas: B") fails Mistake { line_number: 2, problem: :no_keyword_above }
-  expect parse("A\n\{b}") fails Mistake { line_number: 2, problem: :no_keyword_above }
-  expect parse("A\n\t\{b}\n\t\tC") fails Mistake { line_number: 3, problem: :below_a_note }
-  expect parse("A\n\tB\n\n\tb") fails Mistake { line_number: 4, problem: :duplicate }
+  expect parse("\tA") fails Mistake(1, Problem.bad_indent)
+  expect parse("A\n    B\n  C") fails Mistake(3, Problem.bad_indent)
+  expect parse("A\n\tB\n    C") fails Mistake(3, Problem.bad_indent)
+  expect parse("A\n\u{a0}B") fails Mistake(2, lines.odd_space)
+  expect parse("A\n\twas: B||C") fails Mistake(2, Problem.empty_name)
+  expect parse("A\rB") fails Mistake(1, Problem.bad_character)
+  expect parse("A|B") fails Mistake(1, Problem.bar_in_name)
+  expect parse("A\n\t\{b") fails Mistake(2, Problem.unclosed_synonym)
+  expect parse("A\nwas: B") fails Mistake(2, Problem.no_keyword_above)
+  expect parse("A\n\{b}") fails Mistake(2, Problem.no_keyword_above)
+  expect parse("A\n\t\{b}\n\t\tC") fails Mistake(3, Problem.below_a_note)
+  expect parse("A\n\tB\n\n\tb") fails Mistake(4, Problem.duplicate)
 }
 
 test "a former name can't be a path that's still in use" {
   former = each("Approved", "print|approved")
-  expect parse("Print\n\tPortfolio only\n\t\twas: {former}\n\tApproved") fails Mistake {
-    line_number: 3,
-    problem: :still_in_use,
-  }
+  text = "Print\n\tPortfolio only\n\t\twas: {former}\n\tApproved"
+  expect parse(text) fails Mistake(3, Problem.still_in_use)
 
   // Another branch may use the name, and a keyword may change just its capitals.
   expect paths_in("Poses\n\tSwaddled\n\t\twas: Wrap\nProps\n\tWrap\n\t\twas: wrap").size == 4
